@@ -1,0 +1,15 @@
+# Notes
+
+## Open questions
+- **One strength, or one for each part?** SPEC.md speaks of "the penalty", but also says that unlinked parts never exchange values. A shared strength would let one part's values change another's answer, so each part is tuned by itself. The price is that a part of a few nodes is tuned on little evidence.
+- **What does "resembles the noise" mean?** It's taken to be about size: the root mean square of what was removed from the observed nodes is close to the noise's standard deviation. Nothing tests whether what was removed is patternless.
+- **What is the tolerance a fraction of?** It's a fraction of the noise's energy, `observed nodes × noise²`, and not of the score. One large jump can make the score huge, and a fraction of that would let a poor answer pass.
+
+## Rules that must always hold
+1. Every node is in exactly one region, and a region is connected and has one value.
+2. No cleaned value is outside the range of the values that were observed in its own part.
+3. What's in one part never changes the answer for a part that isn't linked to it.
+4. I'm told that it converged only if the gap between the primal and dual scores meets my tolerance.
+5. The gap is a true bound: no other values score better than mine by more than that.
+6. I'm told that the noise was matched only if what was removed is as large as the noise.
+7. Bad input is refused, and never turned into an answer.
