@@ -1,0 +1,117 @@
+// Divides nodes into connected groups. Both the parts of a graph and its flat regions are found
+// this way.
+
+import graph { UnionFind }
+import ./link { Link }
+
+// Nodes are numbered in 32 bits, to keep the solver's tables small.
+pub const max_nodes = 1 << 32
+
+pub type Partition {
+  pub readonly group_of: List<Size>,
+  // The groups are in the order of their first nodes, and each lists its nodes in order.
+  pub readonly groups: List<List<Size>>,
+}
+  claim lists_each_node_once(@group_of, @groups)
+
+// Puts two nodes in the same group if a path of links joins them. It ignores the links' weights.
+pub fn Partition.new(node_count: Size, links: [Link]) -> Partition {
+  require node_count <= max_nodes
+  require every link in links { 0 <= link.from < node_count and 0 <= link.to < node_count }
+
+  claim result.group_of.size == node_count
+  claim every link in links { result.group_of[link.from] == result.group_of[link.to] }
+  claim has_connected_groups(result.group_of, links)
+
+  number_groups(first_nodes(node_count, links))
+}
+
+// Returns the lowest node that each node is connected to.
+fn first_nodes(node_count: Size, links: [Link]) -> List<Size> {
+  proved require node_count <= max_nodes
+  proved require every link in links { 0 <= link.from < node_count and 0 <= link.to < node_count }
+
+  claim result.size == node_count
+  claim every node, first in result { first <= node and result[first] == first }
+  claim every link in links { result[link.from] == result[link.to] }
+  claim has_connected_groups(result, links)
+
+  var sets = UnionFind.new()
+  for at, link in links {
+    invariant every node in 0..node_count {
+      0 <= sets.smallest_in_set(node) <= node
+        and sets.smallest_in_set(sets.smallest_in_set(node)) == sets.smallest_in_set(node)
+    }
+
+    invariant every done in links[..at] {
+      sets.smallest_in_set(done.from) == sets.smallest_in_set(done.to)
+    }
+
+    invariant every side: List<Bool> {
+      if side.size == node_count and cuts_no_link(side, links) {
+        every node in 0..node_count { side[node] == side[sets.smallest_in_set(node)] }
+      }
+    }
+
+    _ = sets.union(link.from, link.to)
+  }
+
+  sets.labels(node_count)
+}
+
+fn number_groups(first_of: [Size]) -> Partition {
+  proved require every node, first in first_of { first <= node and first_of[first] == first }
+
+  claim result.group_of.size == first_of.size
+  claim every a in 0..first_of.size {
+    every b in 0..first_of.size {
+      (result.group_of[a] == result.group_of[b]) == (first_of[a] == first_of[b])
+    }
+  }
+
+  var group_of = List<Size>(), groups = List<List<Size>>()
+  for node, first in first_of {
+    invariant group_of.size == node and lists_each_node_once(group_of, groups)
+    invariant every a in 0..node {
+      every b in 0..node { (group_of[a] == group_of[b]) == (first_of[a] == first_of[b]) }
+    }
+
+    if first == node {
+      group_of.push(groups.size)
+      groups.push([node])
+    } else {
+      group = group_of[first]
+      group_of.push(group)
+      groups[group].push(node)
+    }
+  }
+
+  Partition { group_of, groups }
+}
+
+// Each node is listed in its own group and in no other, just once, and no group is empty.
+pub spec fn lists_each_node_once(group_of: [Size], groups: [List<Size>]) -> Bool {
+  (every node, group in group_of { group < groups.size and groups[group].has(node) })
+    and every group, nodes in groups {
+      nodes.size > 0
+        and (every node in nodes { node < group_of.size and group_of[node] == group })
+        and every at in 1..nodes.size { nodes[at - 1] < nodes[at] }
+    }
+}
+
+// However the nodes are put on two sides, a group can't be split without cutting a link.
+pub spec fn has_connected_groups(group_of: [Size], links: [Link]) -> Bool {
+  every side: List<Bool> {
+    if side.size == group_of.size and cuts_no_link(side, links) {
+      every a in 0..side.size {
+        every b in 0..side.size {
+          if group_of[a] == group_of[b] { side[a] == side[b] }
+        }
+      }
+    }
+  }
+}
+
+spec fn cuts_no_link(side: [Bool], links: [Link]) -> Bool {
+  every link in links { side.get(link.from) == side.get(link.to) }
+}
