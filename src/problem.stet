@@ -1,0 +1,95 @@
+// What's minimized on one connected part of a graph, and how near to the minimum an answer is.
+//
+// For cleaned values x and readings y, the primal score is
+//
+//     sum over observed nodes of (x - y)² / 2  +  strength × sum over links of weight × |jump in x|
+//
+// The dual side puts a flow on each link, of at most strength × weight either way. Any such flows
+// have a dual score that no values can get below, so the gap between the two scores bounds how much
+// better the values could be.
+
+// A link in the part's own numbering. Its ends differ, and its weight is positive. A positive flow
+// leaves `from`, and so takes value away from it.
+pub data Edge { from: u32, to: u32, weight: F64 }
+
+// The most that may flow along the edge, either way.
+pub fn Edge.capacity(self, strength: F64) -> F64 { strength * @weight }
+
+pub type Problem {
+  pub readonly readings: List<F64?>,
+  pub readonly edges: List<Edge>,
+  pub readonly observed_count: Size,
+  pub readonly low: F64,
+  pub readonly high: F64,
+}
+  claim @low <= @high and @readings.has(some(@low)) and @readings.has(some(@high))
+
+// Returns none if no node was observed.
+pub fn Problem.new(take readings: List<F64?>, take edges: List<Edge>) -> Problem? {
+  require every reading in readings {
+    if reading is some(value) { value.is_finite() }
+  }
+
+  claim (result is none) == every reading in (old readings) { reading is none }
+  claim if result is some(problem) { identical(problem.readings, old readings) }
+
+  observed = readings.filter_map(reading => reading)
+  low = try observed.min()
+  high = try observed.max()
+  Problem { readings, edges, observed_count: observed.size, low, high }
+}
+
+pub fn Problem.node_count(self) -> Size { @readings.size }
+
+// The nearest value that's within the range of the readings. Moving values there never worsens
+// their score, so the best answer can be sought in that range.
+pub fn Problem.into_range(self, value: F64) -> F64 { value.clamp(@low, @high) }
+
+pub data Scores {
+  primal: F64,
+  // The primal score less the dual score.
+  gap: F64,
+  // The root mean square of what was taken from the observed nodes.
+  removed: F64,
+}
+
+// Scores values that are in range against flows that are within their capacities.
+//
+// The gap isn't found by subtracting two large scores, which would lose it to rounding. It's added
+// up from each link's and each node's own share, none of which is negative.
+pub fn Problem.scores(self, strength: F64, values: [F64], flows: [F64]) -> Scores {
+  require values.size == @readings.size, flows.size == @edges.size
+
+  var outflows = List.filled(values.size, 0.0)
+  var penalty = 0.0, gap = 0.0
+  for at, edge in @edges {
+    flow = flows[at]
+    outflows[edge.from] += flow
+    outflows[edge.to] -= flow
+
+    // A flat link costs nothing, even if its capacity is infinite.
+    jump = values[edge.from] - values[edge.to]
+    if jump != 0.0 {
+      capacity = edge.capacity(strength)
+      penalty += capacity * jump.abs()
+      gap += (capacity - flow * jump.sign()) * jump.abs()
+    }
+  }
+
+  var squares = 0.0
+  for node, value in values {
+    gap += @node_gap(@readings[node], value, outflows[node])
+    if @readings[node] is some(reading) { squares += (value - reading) * (value - reading) }
+  }
+
+  Scores { primal: squares / 2.0 + penalty, gap, removed: (squares / F64(@observed_count)).sqrt() }
+}
+
+// How much lower a node's misfit plus `outflow × value` would be at the best value in range. For an
+// unknown node it's only the range that keeps this finite.
+fn Problem.node_gap(self, reading: F64?, value: F64, outflow: F64) -> F64 {
+  observed = reading else return outflow * (value - if outflow > 0.0 { @low } else { @high })
+  best_change = (-outflow).clamp(@low - observed, @high - observed)
+  excess = (value - observed) - best_change
+  excess * (excess / 2.0 + (best_change + outflow))
+}

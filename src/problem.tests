@@ -1,0 +1,36 @@
+import random
+import /tests/model { Halves, Level, Sample }
+import /tests/problems
+
+expect Problem([none, none], []) is none
+
+test "the best values and flows have no gap" {
+  scores = problems.chain([0.0, none, 10.0]).scores(2.0, [2.0, 5.0, 8.0], [-2.0, -2.0])
+  expect scores == Scores { primal: 16.0, gap: 0.0, removed: 2.0 }
+}
+
+test "a small gap isn't lost beside a large score" {
+  scores = problems.chain([0.0, 1e15]).scores(1.0, [1.5, 1e15 - 1.0], [-1.0])
+  expect scores.gap == 0.125
+}
+
+test "the gap is the primal score less the dual score, and bounds what could be gained" (
+  sample: Sample,
+  levels: [Level; 5],
+  halves: Halves,
+  seed: u32,
+) {
+  model = sample.connected_model()
+  problem = problems.of_model(model)
+  strength = F64(halves) / 2.0
+  values = levels.map(level => problem.into_range(F64(level)))
+  var rng = random.new(seed), flows = List<F64>()
+  for edge in problem.edges {
+    flows.push(strength * edge.weight * rng.normal().clamp(-1.0, 1.0))
+  }
+
+  scores = problem.scores(strength, values, flows)
+  expect scores.primal.is_near(model.primal_score(strength, values), 1e-9)
+  expect scores.gap.is_near(scores.primal - model.dual_score(flows), 1e-9)
+  expect scores.primal - model.best_score(strength) <= scores.gap + 1e-9
+}
