@@ -1,0 +1,12 @@
+import /tests/problems
+
+test "a flow leaves one end of its edge and enters the other" {
+  incidence = Incidence(problems.chain([0.0, 0.0, 0.0]))
+  expect [0, 1, 2].map(node => incidence.outflow(node, [1.0, 5.0])) == [1.0, 4.0, -5.0]
+  expect [0, 1, 2].map(node => incidence.degree(node)) == [1, 2, 1]
+}
+
+test "an unknown node starts from the nearest reading" {
+  problem = problems.chain([none, 1.0, none, none, none, none, 7.0])
+  expect Incidence(problem).nearest_readings(problem) == [1.0, 1.0, 1.0, 1.0, 7.0, 7.0, 7.0]
+}
