@@ -1,0 +1,107 @@
+// Turns the solver's estimate, which is only nearly flat, into regions that are exactly flat.
+//
+// In the best answer, an edge whose flow is below its capacity has no jump, and each other flow
+// runs downhill. So the flows say where the regions are, and a region's level follows from its
+// readings and the flows across its border. This is only a proposal: the gap judges it afterward.
+
+import graph { UnionFind }
+import ./problem { Problem }
+
+// Merging two regions can call for another merge. A few passes settle a good estimate, and a poor
+// one isn't worth more.
+const merge_passes = 8
+
+// Each region's level and count are kept at its root node.
+type Regions { sets: UnionFind, levels: List<F64>, observed_counts: List<Int> }
+
+// An edge between two regions, turned so that its flow leaves `upper`.
+data Border { upper: u32, lower: u32, flow: F64 }
+
+// Neighboring levels that are within `resolution` of each other are taken to be the same.
+pub fn flatten(
+  problem: Problem,
+  strength: F64,
+  estimate: [F64],
+  flows: [F64],
+  resolution: F64,
+) -> List<F64> {
+  var sets = UnionFind.new(), borders = List<Border>()
+  for at, edge in problem.edges {
+    flow = flows[at]
+    if flow.abs() < edge.capacity(strength) {
+      _ = sets.union(edge.from, edge.to)
+    } else if flow > 0.0 {
+      borders.push(Border { upper: edge.from, lower: edge.to, flow })
+    } else if flow < 0.0 {
+      borders.push(Border { upper: edge.to, lower: edge.from, flow: -flow })
+    }
+  }
+
+  var regions = Regions(problem, sets, borders, estimate)
+  for _ in 0..merge_passes {
+    if not regions.merge_uphill(borders, resolution) { break }
+  }
+
+  regions.sets.labels(estimate.size).map(root => problem.into_range(regions.levels[root]))
+}
+
+// A region's level is the mean of its readings, less its outflow shared among them. One that has no
+// readings stays where the estimate has it.
+fn Regions.new(
+  problem: Problem,
+  take sets: UnionFind,
+  borders: [Border],
+  estimate: [F64],
+) -> Regions {
+  roots = sets.labels(estimate.size)
+
+  // Sums are taken from the root's estimate, so that a large level doesn't round them off.
+  var totals = List.filled(roots.size, 0.0), observed_counts = List.filled(roots.size, 0)
+  for node, root in roots {
+    if problem.readings[node] is some(reading) {
+      totals[root] += reading - estimate[root]
+      observed_counts[root] += 1
+    }
+  }
+
+  for border in borders {
+    totals[roots[border.upper]] -= border.flow
+    totals[roots[border.lower]] += border.flow
+  }
+
+  var levels = copy estimate
+  for root, count in observed_counts {
+    if count > 0 { levels[root] += totals[root] / F64(count) }
+  }
+
+  Regions { sets, levels, observed_counts }
+}
+
+// Merges the regions on either side of each border whose flow doesn't run downhill. Returns whether
+// there were any.
+fn Regions.merge_uphill(edit self, borders: [Border], resolution: F64) -> Bool {
+  var has_merged = false
+  for border in borders {
+    upper = @sets.find(border.upper)
+    lower = @sets.find(border.lower)
+    if upper != lower and @levels[upper] - @levels[lower] <= resolution {
+      _ = @merge(upper, lower)
+      has_merged = true
+    }
+  }
+
+  has_merged
+}
+
+// Takes two roots, and returns the new one. If neither region has readings, `kept`'s level stays.
+fn Regions.merge(edit self, kept: Size, added: Size) -> Size {
+  count = @observed_counts[kept] + @observed_counts[added]
+  share = if count == 0 { 0.0 } else { F64(@observed_counts[added]) / F64(count) }
+  level = @levels[kept] + share * (@levels[added] - @levels[kept])
+
+  _ = @sets.union(kept, added)
+  root = @sets.find(kept)
+  @levels[root] = level
+  @observed_counts[root] = count
+  root
+}

@@ -1,0 +1,30 @@
+import ./solver { Solver }
+import /tests/model { Halves, Sample }
+import /tests/problems
+
+test "the right flows give the exact answer from a rough estimate" {
+  problem = problems.chain([0.0, 1.0, 9.0, 10.0])
+  values = flatten(problem, 2.0, [1.0, 2.0, 8.0, 9.0], [-1.5, -2.0, -1.5], 0.0)
+  expect values == [1.5, 1.5, 8.5, 8.5]
+}
+
+test "regions that would cross are merged" {
+  expect flatten(problems.chain([0.0, 2.0]), 5.0, [0.0, 2.0], [-5.0], 0.0) == [1.0, 1.0]
+}
+
+test "flattened values are the best ones, with exactly their ties" (
+  sample: Sample,
+  halves: Halves,
+) {
+  model = sample.connected_model()
+  problem = problems.of_model(model)
+  strength = F64(halves + 1) / 2.0
+  var solver = Solver(problem)
+  for _ in 0..40 { solver.run_round(problem, strength, 50) }
+
+  values = flatten(problem, strength, solver.estimate(problem), solver.flows, 1e-9)
+  expect model.primal_score(strength, values).is_near(model.best_score(strength), 1e-9)
+  for (from, to, _) in model.links {
+    expect values[from] == values[to] or not values[from].is_near(values[to], 1e-9)
+  }
+}
