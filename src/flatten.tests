@@ -20,9 +20,14 @@ test "flattened values are the best ones, with exactly their ties" (
   problem = problems.of_model(model)
   strength = F64(halves + 1) / 2.0
   var solver = Solver(problem)
-  for _ in 0..40 { solver.run_round(problem, strength, 50) }
+  for _ in 0..1000 {
+    solver.run_round(problem, strength, 50)
+    if model.primal_score(strength, solver.estimate()) - model.dual_score(solver.flows) < 1e-11 {
+      break
+    }
+  }
 
-  values = flatten(problem, strength, solver.estimate(problem), solver.flows, 1e-9)
+  values = flatten(problem, strength, solver.estimate(), solver.flows, 1e-9)
   expect model.primal_score(strength, values).is_near(model.best_score(strength), 1e-9)
   for (from, to, _) in model.links {
     expect values[from] == values[to] or not values[from].is_near(values[to], 1e-9)

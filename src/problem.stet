@@ -8,6 +8,8 @@
 // have a dual score that no values can get below, so the gap between the two scores bounds how much
 // better the values could be.
 
+import math
+
 // A link in the part's own numbering. Its ends differ, and its weight is positive. A positive flow
 // leaves `from`, and so takes value away from it.
 pub data Edge { from: u32, to: u32, weight: F64 }
@@ -43,7 +45,17 @@ pub fn Problem.node_count(self) -> Size { @readings.size }
 
 // The nearest value that's within the range of the readings. Moving values there never worsens
 // their score, so the best answer can be sought in that range.
-pub fn Problem.into_range(self, value: F64) -> F64 { value.clamp(@low, @high) }
+pub fn Problem.into_range(self, value: F64) -> F64 {
+  require not value.is_nan()
+
+  value.clamp(@low, @high)
+}
+
+pub fn Problem.mean(self) -> F64 {
+  origin = @into_range(0.0)
+  total = math.exact_sum(@readings.filter_map(reading => reading.map(value => value - origin)))
+  @into_range(origin + total / F64(@observed_count))
+}
 
 pub data Scores {
   primal: F64,
@@ -83,6 +95,20 @@ pub fn Problem.scores(self, strength: F64, values: [F64], flows: [F64]) -> Score
   }
 
   Scores { primal: squares / 2.0 + penalty, gap, removed: (squares / F64(@observed_count)).sqrt() }
+}
+
+// Scores one level for all nodes, at an infinite strength. The flows then have no limit, so they
+// can carry each reading's whole difference from the mean, and the only gap left is the level's own
+// distance from the mean.
+pub fn Problem.flat_scores(self, level: F64) -> Scores {
+  changes = @readings.filter_map(reading => reading.map(value => level - value))
+  squares = math.dot(changes, changes)
+  count = F64(@observed_count)
+  Scores {
+    primal: squares / 2.0,
+    gap: math.exact_sum(changes).powi(2) / count / 2.0,
+    removed: (squares / count).sqrt(),
+  }
 }
 
 // How much lower a node's misfit plus `outflow × value` would be at the best value in range. For an

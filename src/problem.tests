@@ -34,3 +34,10 @@ test "the gap is the primal score less the dual score, and bounds what could be 
   expect scores.gap.is_near(scores.primal - model.dual_score(flows), 1e-9)
   expect scores.primal - model.best_score(strength) <= scores.gap + 1e-9
 }
+
+test "a flat level's gap is what it loses against the mean" {
+  problem = problems.chain([1.0, none, 5.0])
+  expect problem.mean() == 3.0
+  expect problem.flat_scores(3.0) == Scores { primal: 4.0, gap: 0.0, removed: 2.0 }
+  expect problem.flat_scores(4.0).primal == 5.0 and problem.flat_scores(4.0).gap == 1.0
+}

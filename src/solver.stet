@@ -6,17 +6,17 @@
 
 import parallel
 import ./incidence { Incidence }
-import ./problem { Problem }
+import ./problem { Edge, Problem }
 
 // Enough nodes or edges to be worth a thread.
 const batch_size = 8192
 
+// A node's value is its base plus its shift, and steps only change the shift. Otherwise a large
+// value would round off the last small steps, which an unknown node needs to close its gap.
 pub type Solver {
   incidence: Incidence,
-  // Taken from every value, so that a large offset doesn't cost the small steps their precision.
-  origin: F64,
-  targets: List<F64?>,
-  values: List<F64>,
+  bases: List<F64>,
+  shifts: List<F64>,
   pub readonly flows: List<F64>,
   // The values' step size. The flows' is its inverse, which is what keeps the pair stable.
   balance: F64 = 1.0,
@@ -24,19 +24,16 @@ pub type Solver {
 
 pub fn Solver.new(problem: Problem) -> Solver {
   incidence = Incidence(problem)
-  origin = problem.into_range(0.0)
   Solver {
-    origin,
-    targets: problem.readings.map(reading => reading.map(value => value - origin)),
-    values: incidence.nearest_readings(problem).map(value => value - origin),
+    bases: incidence.nearest_readings(problem),
+    shifts: List.filled(problem.node_count(), 0.0),
     flows: List.filled(problem.edges.size, 0.0),
     incidence,
   }
 }
 
-pub fn Solver.estimate(self, problem: Problem) -> List<F64> {
-  @values.map(value => problem.into_range(value + @origin))
-}
+// The values so far. They may be a little outside the readings' range.
+pub fn Solver.estimate(self) -> [F64] { @bases }
 
 // How many steps the next round should have. Rounds grow with the work that's been done, since a
 // flow has to cross a whole region, and they stay a small part of it, so that little is wasted.
@@ -46,18 +43,28 @@ pub fn round_size(steps_so_far: Size) -> Size { max(10, steps_so_far / 10) }
 pub fn Solver.run_round(edit self, problem: Problem, strength: F64, step_count: Size) {
   require step_count > 0
 
-  first_values = copy @values
-  first_flows = copy @flows
-  var reflected = List.filled(@values.size, 0.0)
+  round = Round {
+    shifts: @shifts,
+    flows: @flows,
+    targets: List.filled_by(@bases.size, node => problem.readings[node].map(y => y - @bases[node])),
+    jumps: problem.edges.map(edge => @bases[edge.from] - @bases[edge.to]),
+  }
+
+  var reflected = List.filled(@shifts.size, 0.0)
   for step in 1..=step_count {
     // The last step is a plain one, since a reflection can overshoot a capacity.
     blend = if step < step_count { Blend.reflect(F64(step) / F64(step + 1)) } else { :plain }
-    @update_values(problem, blend, first_values, edit reflected)
-    @update_flows(problem, strength, blend, first_flows, reflected)
+    @update_shifts(round, blend, edit reflected)
+    @update_flows(problem.edges, strength, round, blend, reflected)
   }
 
-  @rebalance(first_values, first_flows)
+  @rebalance(round, step_count)
+  @rebase()
 }
+
+// Where a round began. `targets` are the shifts that would reach the readings, and `jumps` are
+// between the bases.
+data Round { shifts: List<F64>, flows: List<F64>, targets: List<F64?>, jumps: List<F64> }
 
 // How a step's result is used. A reflection says how much of it is kept against the round's start.
 type Blend = plain | reflect(F64)
@@ -70,31 +77,23 @@ inline fn Blend.apply(self, first: F64, before: F64, after: F64) -> F64 {
 }
 
 // The primal update: each value gives way to its outflow, and is pulled toward its reading.
-fn Solver.update_values(
-  edit self,
-  problem: Problem,
-  blend: Blend,
-  first_values: [F64],
-  edit reflected: [F64],
-) {
-  (low, high, balance) = (problem.low - @origin, problem.high - @origin, @balance)
-  (incidence, targets, flows) = (@incidence, @targets[..], @flows[..])
-  edit values = @values[..]
-  parallel.each_index(values.size.ceil_div(batch_size), batch => {
+fn Solver.update_shifts(edit self, round: Round, blend: Blend, edit reflected: [F64]) {
+  (incidence, flows, balance) = (@incidence, @flows[..], @balance)
+  edit shifts = @shifts[..]
+  parallel.each_index(shifts.size.ceil_div(batch_size), batch => {
     edit reflections = reflected.chunk_up_to(batch, batch_size)
-    for at, edit value in values.chunk_up_to(batch, batch_size) {
+    for at, edit shift in shifts.chunk_up_to(batch, batch_size) {
       node = batch * batch_size + at
       outflow = incidence.outflow(node, flows)
       degree = F64(incidence.degree(node))
-      change = if targets[node] is some(target) {
-        balance * (target - value - outflow) / (degree + balance)
+      change = if round.targets[node] is some(target) {
+        balance * (target - shift - outflow) / (degree + balance)
       } else {
         -balance * outflow / degree
       }
 
-      next = (value + change).clamp(low, high)
-      reflections[at] = next + (next - value)
-      value = blend.apply(first_values[node], value, next)
+      reflections[at] = shift + 2.0 * change
+      shift = blend.apply(round.shifts[node], shift, shift + change)
     }
   })
 }
@@ -102,35 +101,59 @@ fn Solver.update_values(
 // The dual update: each flow grows down its edge's jump, as far as its capacity allows.
 fn Solver.update_flows(
   edit self,
-  problem: Problem,
+  edges: [Edge],
   strength: F64,
+  round: Round,
   blend: Blend,
-  first_flows: [F64],
   reflected: [F64],
 ) {
   rate = 0.5 / @balance
   @flows.parallel_chunks(batch_size, (start, edit flows) => {
     for at, edit flow in flows {
-      edge = problem.edges[start + at]
+      edge = edges[start + at]
+      jump = round.jumps[start + at] + (reflected[edge.from] - reflected[edge.to])
       capacity = edge.capacity(strength)
-      next = (flow + rate * (reflected[edge.from] - reflected[edge.to])).clamp(-capacity, capacity)
-      flow = blend.apply(first_flows[start + at], flow, next)
+      next = (flow + rate * jump).clamp(-capacity, capacity)
+      flow = blend.apply(round.flows[start + at], flow, next)
     }
   })
 }
 
-// Gives the longer steps to the side that has further to go, judging by the last round. Any
-// positive balance converges, so the limits here only keep it steady and finite.
-fn Solver.rebalance(edit self, first_values: [F64], first_flows: [F64]) {
-  var value_travel = 0.0, flow_travel = 0.0
-  for node, value in @values {
-    value_travel += F64(@incidence.degree(node)) * (value - first_values[node]).powi(2)
+// Moves each shift into its base, and keeps what the base is too coarse to hold.
+fn Solver.rebase(edit self) {
+  for node, edit base in @bases {
+    moved = base + @shifts[node]
+    @shifts[node] -= moved - base
+    base = moved
+  }
+}
+
+// Gives the longer steps to the side that has further to go, judging by the last round. The limits
+// here only keep the balance steady and finite.
+fn Solver.rebalance(edit self, round: Round, step_count: Size) {
+  // These are sums of squares, weighted as the steps are.
+  var value_travel = 0.0, flow_travel = 0.0, value_size = 0.0, flow_size = 0.0
+  for node, shift in @shifts {
+    degree = F64(@incidence.degree(node))
+    value_travel += degree * (shift - round.shifts[node]).powi(2)
+    value_size += degree * shift * shift
   }
 
-  for at, flow in @flows { flow_travel += 2.0 * (flow - first_flows[at]).powi(2) }
+  for at, flow in @flows {
+    flow_travel += 2.0 * (flow - round.flows[at]).powi(2)
+    flow_size += 2.0 * flow * flow
+  }
 
-  // There's nothing to go by if neither side moved.
-  ideal = (value_travel / flow_travel).sqrt()
-  if ideal.is_nan() { return }
+  // Travel that rounding could explain says nothing. To follow it would lengthen the steps that
+  // magnify the rounding, until a finished answer was ruined.
+  travel = value_travel / @balance + flow_travel * @balance
+  size = value_size / @balance + flow_size * @balance
+  rounding = 4.0 * F64.epsilon() * F64(step_count)
+  ideal = if travel > rounding * rounding * size {
+    (value_travel / flow_travel).sqrt()
+  } else {
+    1.0
+  }
+
   @balance = (@balance * (ideal / @balance).sqrt().clamp(0.25, 4.0)).clamp(1e-30, 1e30)
 }

@@ -1,0 +1,131 @@
+// Cleans one connected part, tuning the strength until what's removed is the size of the noise.
+
+import math
+import ./flatten { flatten }
+import ./incidence { Incidence }
+import ./problem { Problem, Scores }
+import ./search { Search }
+import ./solver { Solver, round_size }
+
+pub data Options {
+  // A part has converged once its gap is at most `tolerance × observed nodes × noise²`. Its
+  // observed nodes are then within `sqrt(2 × tolerance) × noise` of the best values, by root mean
+  // square.
+  tolerance: F64 = 1e-5,
+  // How far the root mean square of what's removed may be from the noise, as a fraction of it.
+  noise_tolerance: F64 = 0.01,
+  // The most paired updates to spend on a part, over all the strengths that are tried.
+  max_iterations: Int = 100_000,
+}
+
+pub type Outcome =
+  // The gap meets the tolerance, and what was removed is the size of the noise.
+  | matched_noise
+  // The gap meets the tolerance with one value for the whole part, since noise explains all of its
+  // variation. The strength is infinite.
+  | flat
+  // It didn't converge. The values are still in range, and the gap is still a bound.
+  | out_of_iterations
+
+// How a part's cleaning ended. The scores are for the values that were returned, at this strength.
+pub data Report {
+  outcome: Outcome,
+  strength: F64,
+  primal_score: F64,
+  // The primal score less the dual score. No values have a primal score that's lower by more.
+  gap: F64,
+  // The root mean square of what was taken from the observed nodes.
+  removed: F64,
+  iterations: Int,
+}
+
+pub fn Report.dual_score(self) -> F64 { @primal_score - @gap }
+
+pub fn Report.is_converged(self) -> Bool { @outcome != :out_of_iterations }
+
+pub data Fit { values: List<F64>, report: Report }
+
+// Levels that differ by less than this share of the noise differ only by rounding.
+const resolution = 1e-9
+
+pub fn fit(problem: Problem, noise: F64, options: Options) -> Fit {
+  require options.max_iterations > 0
+
+  goal = Goal { noise, options, observed_count: problem.observed_count }
+  mean = problem.mean()
+  scores = problem.flat_scores(mean)
+  if goal.is_gap_met(scores) and scores.removed - noise <= goal.slack() {
+    report = report_of(:flat, F64.infinity(), scores, 0)
+    return Fit { values: List.filled(problem.node_count(), mean), report }
+  }
+
+  if noise == 0.0 { untouched(problem, goal) } else { tuned(problem, goal) }
+}
+
+// With no noise the strength is 0, and the readings are the best values.
+fn untouched(problem: Problem, goal: Goal) -> Fit {
+  values = Incidence(problem).nearest_readings(problem).map(value => problem.into_range(value))
+  scores = problem.scores(0.0, values, List.filled(problem.edges.size, 0.0))
+  Fit { values, report: report_of(goal.outcome(scores), 0.0, scores, 0) }
+}
+
+// Each strength starts from where the last left off, and is only solved until it's seen to be
+// wrong.
+fn tuned(problem: Problem, goal: Goal) -> Fit {
+  max_iterations = goal.options.max_iterations
+  var solver = Solver(problem), search = Search(first_strength(problem, goal.noise))
+  var iterations = 0, strength_began = 0
+  loop {
+    decreases max_iterations - iterations
+
+    strength = search.strength()
+    step_count = min(round_size(iterations - strength_began), max_iterations - iterations)
+    solver.run_round(problem, strength, step_count)
+    iterations += step_count
+
+    values = flatten(problem, strength, solver.estimate(), solver.flows, resolution * goal.noise)
+    scores = problem.scores(strength, values, solver.flows)
+    outcome = goal.outcome(scores)
+    if outcome == :matched_noise or iterations == max_iterations {
+      return Fit { values, report: report_of(outcome, strength, scores, iterations) }
+    }
+
+    if goal.rules_out_strength(scores) {
+      search.reject(scores.removed / goal.noise)
+      strength_began = iterations
+    }
+  }
+}
+
+// On a picture this is the noise itself, which is usually within a factor of 2 of the answer.
+fn first_strength(problem: Problem, noise: F64) -> F64 {
+  noise * 2.0 * F64(problem.node_count()) / math.sum_of(problem.edges, edge => edge.weight)
+}
+
+fn report_of(outcome: Outcome, strength: F64, scores: Scores, iterations: Int) -> Report {
+  Scores { primal, gap, removed } = scores
+  Report { outcome, strength, primal_score: primal, gap, removed, iterations }
+}
+
+// What a part's scores have to meet.
+data Goal { noise: F64, options: Options, observed_count: Size }
+
+fn Goal.slack(self) -> F64 { @options.noise_tolerance * @noise }
+
+fn Goal.is_gap_met(self, scores: Scores) -> Bool {
+  scores.gap <= @options.tolerance * F64(@observed_count) * @noise * @noise
+}
+
+// What to report if the work stops at these scores.
+fn Goal.outcome(self, scores: Scores) -> Outcome {
+  is_matched = (scores.removed - @noise).abs() <= @slack()
+  if is_matched and @is_gap_met(scores) { :matched_noise } else { :out_of_iterations }
+}
+
+// Whether the scores miss the noise, on a side that the best values at this strength are on too.
+// The misfit curves upward, so the gap limits how far those can be from the values that were
+// scored.
+fn Goal.rules_out_strength(self, scores: Scores) -> Bool {
+  miss = (scores.removed - @noise).abs()
+  miss > @slack() and miss > (2.0 * scores.gap / F64(@observed_count)).sqrt()
+}
