@@ -1,0 +1,54 @@
+// Checks what a caller passes in.
+
+import ./incidence { max_edges }
+import ./link { Link }
+import ./partition { max_nodes }
+import ./tuning { Options }
+
+// Scores are sums of squares. Outside these sizes they could overflow an F64, or a gap could
+// underflow to 0 and pass for convergence.
+const largest = 1e100
+const smallest_noise = 1e-100
+
+// A case's number is the index of the value or the link.
+pub type InputError =
+  | bad_value(Size)
+  | bad_link_end(Size)
+  | bad_weight(Size)
+  | bad_noise
+  | bad_tolerance
+  | bad_noise_tolerance
+  | bad_max_iterations
+  | too_large
+
+InputError is Shown {
+  fn text(self) -> Text {
+    match self {
+      :bad_value(node) => "value {node} must be a number from -1e100 to 1e100, or none if unknown"
+      :bad_link_end(at) => "link {at} names a node that doesn't exist"
+      :bad_weight(at) => "the weight of link {at} must be from 0 to 1e100"
+      :bad_noise => "the noise must be 0, or from 1e-100 to 1e100"
+      :bad_tolerance => "tolerance must be above 0 and below 1"
+      :bad_noise_tolerance => "noise_tolerance must be above 0 and below 1"
+      :bad_max_iterations => "max_iterations must be at least 1"
+      :too_large => "there can be at most 2^32 nodes and 2^31 links"
+    }
+  }
+}
+
+pub fn validate(values: [F64?], links: [Link], noise: F64, options: Options) fails InputError {
+  if values.size > max_nodes or links.size > max_edges { fail :too_large }
+  for node, value in values {
+    if value is some(number) and not number.abs() <= largest { fail :bad_value(node) }
+  }
+
+  for at, link in links {
+    if not (0 <= link.from < values.size and 0 <= link.to < values.size) { fail :bad_link_end(at) }
+    if not 0.0 <= link.weight <= largest { fail :bad_weight(at) }
+  }
+
+  if not (noise == 0.0 or smallest_noise <= noise <= largest) { fail :bad_noise }
+  if not 0.0 < options.tolerance < 1.0 { fail :bad_tolerance }
+  if not 0.0 < options.noise_tolerance < 1.0 { fail :bad_noise_tolerance }
+  if options.max_iterations < 1 { fail :bad_max_iterations }
+}
