@@ -1,0 +1,72 @@
+import /tests/model { Halves, Model, Sample }
+
+fn links_of(model: Model) -> List<Link> {
+  model.links.map(((from, to, weight)) => Link { from, to, weight })
+}
+
+test "a noisy step becomes two flat regions, and its unknown node is filled in" {
+  cleaned = clean([1.2, 0.8, none, 1.0, 5.1, 4.7, 5.2], grid([7]), 0.25)
+  expect cleaned.regions.map(region => region.nodes) == [[0, 1, 2, 3], [4, 5, 6]]
+  expect cleaned.region_of == [0, 0, 0, 0, 1, 1, 1]
+  expect cleaned.regions.map(region => region.value?.to_fixed(1) else "") == ["1.2", "4.8"]
+  expect cleaned.gap() <= 1e-5 * 6.0 * 0.25 * 0.25
+}
+
+test "an empty graph has nothing in it" {
+  cleaned = clean([], [], 1.0)
+  expect cleaned.values.is_empty() and cleaned.regions.is_empty() and cleaned.gap() == 0.0
+}
+
+test "a link of weight 0 joins nothing, and a part with no readings stays unknown" {
+  links = [Link { from: 0, to: 1, weight: 0.0 }, Link { from: 1, to: 2 }, Link { from: 3, to: 3 }]
+  cleaned = clean([4.0, none, none, 4.0], links, 1.0)
+  expect cleaned.values == [4.0, none, none, 4.0]
+  expect cleaned.region_of == [0, 1, 1, 2] and cleaned.part_of == [0, 1, 1, 2]
+  expect cleaned.parts[1].report is none
+}
+
+test "a border in a gap falls on the weakest link" {
+  var links = grid([6])
+  links[3].weight = 0.5
+  expect clean([0.0, none, none, none, none, 9.0], links, 0.5).region_of == [0, 0, 0, 0, 1, 1]
+}
+
+test "running out of iterations is never called convergence" {
+  values: List<F64?> = List.filled_by(40, node => some(F64(node / 20 * 10 + node % 3)))
+  options = Options { max_iterations: 3 }
+  expect clean(values, grid([40]), 1.0, options) fails NotConverged { max_iterations: 3, .. }
+  cleaned = clean_best_effort(values, grid([40]), 1.0, options)
+  expect not cleaned.is_converged() and cleaned.parts[0].report?.iterations == 3
+}
+
+expect clean([1.0], grid([2]), 1.0) fails InputError.bad_link_end(0)
+
+// The part as a graph of its own.
+fn Model.only(self, nodes: [Size]) -> Model {
+  Model {
+    readings: nodes.map(node => @readings[node]),
+    links: @links.filter_map(((from, to, weight)) => {
+      some((Int(try nodes.find(from)), Int(try nodes.find(to)), weight))
+    }),
+  }
+}
+
+test "each part is within its gap of the best, and is cleaned just as it would be alone" (
+  sample: Sample,
+  halves: Halves,
+) {
+  model = sample.model()
+  noise = F64(halves) / 2.0
+  cleaned = clean(model.readings, links_of(model), noise)
+  for part in cleaned.parts {
+    alone = model.only(part.nodes)
+    values = part.nodes.map(node => cleaned.values[node])
+    expect clean(alone.readings, links_of(alone), noise).values == values
+
+    report = part.report else continue
+    if report.outcome == :flat { continue }
+    score = alone.primal_score(report.strength, values.filter_map(value => value))
+    expect score.is_near(report.primal_score, 1e-9)
+    expect score - alone.best_score(report.strength) <= report.gap + 1e-9
+  }
+}

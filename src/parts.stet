@@ -1,0 +1,61 @@
+// Cleans each connected part of a graph as a problem of its own, so that none can affect another.
+
+import parallel
+import ./link { Link }
+import ./partition { Partition }
+import ./problem { Edge, Problem }
+import ./tuning { Fit, Options, Report }
+import ./tuning
+
+// Nodes that are connected to each other, and to no others.
+pub data Part {
+  nodes: List<Size>,
+  // It's none if no node of the part was observed, and then the part has no values.
+  report: Report?,
+}
+
+pub data CleanedParts { values: List<F64?>, part_of: List<Size>, parts: List<Part> }
+
+// The input has to be valid, and each link has to join two different nodes with a positive weight.
+pub fn clean_each(readings: [F64?], links: [Link], noise: F64, options: Options) -> CleanedParts {
+  partition = Partition(readings.size, links)
+  positions = positions_in_groups(partition)
+  edges = edges_by_group(partition, positions, links)
+  fits = parallel.filled_by(partition.groups.size, part => {
+    fit_part(partition.groups[part].map(node => readings[node]), edges[part], noise, options)
+  })
+
+  values = List.filled_by(readings.size, node => {
+    fits[partition.group_of[node]].map(fit => fit.values[positions[node]])
+  })
+
+  parts = List.filled_by(fits.size, part => {
+    Part { nodes: partition.groups[part], report: fits[part]?.report }
+  })
+
+  CleanedParts { values, part_of: partition.group_of, parts }
+}
+
+fn fit_part(take readings: List<F64?>, edges: [Edge], noise: F64, options: Options) -> Fit? {
+  tuning.fit(try Problem(readings, copy edges), noise, options)
+}
+
+// Each node's number within its own part.
+fn positions_in_groups(partition: Partition) -> List<u32> {
+  var positions = List<u32>.filled(partition.group_of.size, 0)
+  for nodes in partition.groups {
+    for position, node in nodes { positions[node] = u32(position) }
+  }
+
+  positions
+}
+
+fn edges_by_group(partition: Partition, positions: [u32], links: [Link]) -> List<List<Edge>> {
+  var edges = List.filled(partition.groups.size, List<Edge>())
+  for link in links {
+    edge = Edge { from: positions[link.from], to: positions[link.to], weight: link.weight }
+    edges[partition.group_of[link.from]].push(edge)
+  }
+
+  edges
+}
