@@ -58,6 +58,10 @@ test "each part is within its gap of the best, and is cleaned just as it would b
   model = sample.model()
   noise = F64(halves) / 2.0
   cleaned = clean(model.readings, links_of(model), noise)
+  for region in cleaned.regions {
+    expect region.nodes.any(node => model.readings[node] is not none) == (region.value is not none)
+  }
+
   for part in cleaned.parts {
     alone = model.only(part.nodes)
     values = part.nodes.map(node => cleaned.values[node])

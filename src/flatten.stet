@@ -42,6 +42,7 @@ pub fn flatten(
     if not regions.merge_uphill(borders, resolution) { break }
   }
 
+  if problem.observed_count < problem.node_count() { regions.absorb_unobserved(problem) }
   regions.sets.labels(estimate.size).map(root => problem.into_range(regions.levels[root]))
 }
 
@@ -91,6 +92,40 @@ fn Regions.merge_uphill(edit self, borders: [Border], resolution: F64) -> Bool {
   }
 
   has_merged
+}
+
+// Merges each region that has no readings into the neighbor whose level is nearest.
+//
+// A ramp across unknown nodes costs the same as one sharp step, and the solver tends to leave
+// ramps. In a best answer such a region is pulled up and down equally, so it can slide at no cost
+// until it meets a neighbor.
+fn Regions.absorb_unobserved(edit self, problem: Problem) {
+  var neighbors = Map<Size, List<Size>>()
+  for edge in problem.edges {
+    (from, to) = (@sets.find(edge.from), @sets.find(edge.to))
+    if from == to { continue }
+    if @observed_counts[from] == 0 { neighbors.get_or_insert(from, []).push(to) }
+    if @observed_counts[to] == 0 { neighbors.get_or_insert(to, []).push(from) }
+  }
+
+  while not neighbors.is_empty() {
+    // A region that has grown waits for the next pass, so that a pass reads each list just once.
+    var grown = Set<Size>()
+    for region in neighbors.keys() {
+      if grown.has(region) { continue }
+      var around = neighbors.swap_remove(region) else continue
+      for edit other in around { other = @sets.find(other) }
+      around.retain(other => other != region)
+      nearest = around.min_by(other => (@levels[other] - @levels[region]).abs())
+        else panic("a problem is connected, and has a reading")
+
+      root = @merge(nearest, region)
+      if neighbors.swap_remove(nearest) is some(others) {
+        neighbors[root] = if others.size > around.size { others + around } else { around + others }
+        grown.add(root)
+      }
+    }
+  }
 }
 
 // Takes two roots, and returns the new one. If neither region has readings, `kept`'s level stays.

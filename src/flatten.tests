@@ -12,6 +12,12 @@ test "regions that would cross are merged" {
   expect flatten(problems.chain([0.0, 2.0]), 5.0, [0.0, 2.0], [-5.0], 0.0) == [1.0, 1.0]
 }
 
+test "a ramp across unknown nodes becomes one step" {
+  problem = problems.chain([0.0, none, none, none, none, 10.0])
+  values = flatten(problem, 1.0, [1.0, 2.0, 3.5, 6.0, 7.5, 9.0], List.filled(5, -1.0), 0.0)
+  expect values == [1.0, 1.0, 1.0, 9.0, 9.0, 9.0]
+}
+
 test "flattened values are the best ones, with exactly their ties" (
   sample: Sample,
   halves: Halves,
