@@ -1,0 +1,106 @@
+// Inputs that are too large or too uneven for the exact model, through the public interface.
+
+import denoise { Cleaned, Link, Options }
+import random
+
+const side = 24
+
+// A bright square on a dark ground.
+fn truth(node: Int) -> F64 {
+  if 6 <= node % side < 18 and 6 <= node / side < 18 { 10.0 } else { 0.0 }
+}
+
+fn noisy_picture(unknown_share: F64) -> List<F64?> {
+  var rng = random.new(7), picture = List<F64?>()
+  for node in 0..side * side {
+    value = truth(node) + rng.normal()
+    picture.push(if rng.chance(unknown_share) { none } else { value })
+  }
+
+  picture
+}
+
+fn removed(values: [F64?], cleaned: Cleaned, nodes: [Size]) -> F64 {
+  changes = nodes.filter_map(node => some((try cleaned.values[node]) - (try values[node])))
+  (changes.sum(change => change * change) / F64(changes.size)).sqrt()
+}
+
+test "a picture loses most of its noise, and keeps its edge" {
+  picture = noisy_picture(each(0.0, 0.3))
+  cleaned = denoise.clean(picture, denoise.grid([side, side]), 1.0)
+  expect removed(picture, cleaned, cleaned.parts[0].nodes).is_near(1.0, 0.01)
+  expect cleaned.regions.size < picture.size / 10
+
+  var errors = List<F64>()
+  for node, value in cleaned.values {
+    level = value else panic("the picture is connected")
+    if picture[node] is not none { errors.push((level - truth(node)).abs()) }
+  }
+
+  expect errors.all(error => error < 2.5)
+  expect errors.sum() / F64(errors.size) < 0.3
+}
+
+test "the units of the values and the weights don't matter" {
+  (scale, offset, weight) = each((1e-90, 0.0, 1e90), (1e90, 0.0, 1e-90), (1.0, 1e10, 1.0))
+  picture = noisy_picture(0.0)[side * 10..side * 12].map(value => value)
+  links = denoise.grid([side, 2])
+  usual = denoise.clean(picture, links, 1.0)
+  rescaled = denoise.clean(
+    picture.map(value => value.map(number => number * scale + offset)),
+    links.map(link => Link { ..link, weight }),
+    scale,
+  )
+
+  expect rescaled.region_of == usual.region_of
+  expect rescaled.parts[0].report?.outcome == :matched_noise
+}
+
+test "a random graph converges, whatever its weights and gaps" (seed: u32) {
+  var rng = random.new(seed), values = List<F64?>(), links = List<Link>()
+  node_count = rng.between(2, 30)
+  unknown_share = rng.float()
+  for node in 0..node_count {
+    value = rng.normal() + 4.0 * F64(3 * node / node_count)
+    values.push(if rng.chance(unknown_share) { none } else { value })
+  }
+
+  spread = [0.0, 1.0, 30.0][rng.below(3)]
+  for _ in 0..rng.below(3 * node_count) {
+    (from, to) = (rng.below(node_count), rng.below(node_count))
+    links.push(Link { from, to, weight: (spread * rng.normal()).exp() })
+  }
+
+  noise = (10.0).pow(0.5 - 4.0 * rng.float())
+  cleaned = denoise.clean(values, links, noise)
+  for part in cleaned.parts {
+    report = part.report else continue
+    ratio = removed(values, cleaned, part.nodes) / noise
+    expect (report.removed / noise).is_near(ratio, 1e-9)
+    expect ratio <= 1.01 and (report.outcome == :flat or ratio >= 0.99)
+  }
+}
+
+const extremes = [5e-324, 1e-100, 1e-9, 1.0, 3.0, 1e17, 1e100]
+
+type Extreme = Int where 0 <= it < extremes.size
+type Node = Int where 0 <= it < 4
+
+test "the most extreme numbers give values in range, and a gap that's a number" (
+  picks: [(Extreme, Bool)?; 4],
+  pairs: List<(Node, Node, Extreme)>,
+  noise_pick: Extreme,
+) {
+  values =
+    picks.map(pick => pick.map(((at, is_negated)) => extremes[at] * [1.0, -1.0][Int(is_negated)]))
+  links = pairs.map(((from, to, at)) => Link { from, to, weight: extremes[at] })
+  noise = if noise_pick == 0 { 0.0 } else { extremes[noise_pick] }
+  cleaned = denoise.clean_best_effort(values, links, noise, Options { max_iterations: 500 })
+  expect cleaned.gap() >= 0.0
+  for part in cleaned.parts {
+    observed = part.nodes.filter_map(node => values[node])
+    for value in part.nodes.filter_map(node => cleaned.values[node]) {
+      expect observed.any(low => low <= value) and observed.any(high => value <= high)
+    }
+  }
+}
