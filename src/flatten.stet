@@ -25,6 +25,8 @@ pub fn flatten(
   flows: [F64],
   resolution: F64,
 ) -> List<F64> {
+  claim problem.is_in_range(result)
+
   var sets = UnionFind.new(), borders = List<Border>()
   for at, edge in problem.edges {
     flow = flows[at]

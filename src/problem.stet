@@ -24,6 +24,7 @@ pub type Problem {
   pub readonly low: F64,
   pub readonly high: F64,
 }
+  claim @observed_count == @readings.count(reading => reading is not none)
   claim @low <= @high and @readings.has(some(@low)) and @readings.has(some(@high))
 
 // Returns none if no node was observed.
@@ -48,13 +49,21 @@ pub fn Problem.node_count(self) -> Size { @readings.size }
 pub fn Problem.into_range(self, value: F64) -> F64 {
   require not value.is_nan()
 
+  claim @low <= result <= @high
+
   value.clamp(@low, @high)
 }
 
 pub fn Problem.mean(self) -> F64 {
+  claim @low <= result <= @high
+
   origin = @into_range(0.0)
   total = math.exact_sum(@readings.filter_map(reading => reading.map(value => value - origin)))
   @into_range(origin + total / F64(@observed_count))
+}
+
+pub spec fn Problem.is_in_range(self, values: [F64]) -> Bool {
+  every value in values { @low <= value <= @high }
 }
 
 pub data Scores {

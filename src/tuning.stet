@@ -43,6 +43,16 @@ pub fn Report.dual_score(self) -> F64 { @primal_score - @gap }
 
 pub fn Report.is_converged(self) -> Bool { @outcome != :out_of_iterations }
 
+// What a report's outcome promises about its other numbers.
+pub spec fn Report.is_justified(self, observed_count: Size, noise: F64, options: Options) -> Bool {
+  is_gap_met = @gap <= options.tolerance * F64(observed_count) * noise * noise
+  match @outcome {
+    :matched_noise => is_gap_met and (@removed - noise).abs() <= options.noise_tolerance * noise
+    :flat => is_gap_met and @removed - noise <= options.noise_tolerance * noise
+    :out_of_iterations => true
+  }
+}
+
 pub data Fit { values: List<F64>, report: Report }
 
 // Levels that differ by less than this share of the noise differ only by rounding.
@@ -50,6 +60,10 @@ const resolution = 1e-9
 
 pub fn fit(problem: Problem, noise: F64, options: Options) -> Fit {
   require options.max_iterations > 0
+
+  claim problem.is_in_range(result.values)
+  claim result.report.is_justified(problem.observed_count, noise, options)
+  claim result.report.iterations <= options.max_iterations
 
   goal = Goal { noise, options, observed_count: problem.observed_count }
   mean = problem.mean()
@@ -64,6 +78,10 @@ pub fn fit(problem: Problem, noise: F64, options: Options) -> Fit {
 
 // With no noise the strength is 0, and the readings are the best values.
 fn untouched(problem: Problem, goal: Goal) -> Fit {
+  claim problem.is_in_range(result.values)
+  claim result.report.is_justified(goal.observed_count, goal.noise, goal.options)
+  claim result.report.iterations == 0
+
   values = Incidence(problem).nearest_readings(problem).map(value => problem.into_range(value))
   scores = problem.scores(0.0, values, List.filled(problem.edges.size, 0.0))
   Fit { values, report: report_of(goal.outcome(scores), 0.0, scores, 0) }
@@ -72,6 +90,10 @@ fn untouched(problem: Problem, goal: Goal) -> Fit {
 // Each strength starts from where the last left off, and is only solved until it's seen to be
 // wrong.
 fn tuned(problem: Problem, goal: Goal) -> Fit {
+  claim problem.is_in_range(result.values)
+  claim result.report.is_justified(goal.observed_count, goal.noise, goal.options)
+  claim result.report.iterations <= goal.options.max_iterations
+
   max_iterations = goal.options.max_iterations
   var solver = Solver(problem), search = Search(first_strength(problem, goal.noise))
   var iterations = 0, strength_began = 0
