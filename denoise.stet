@@ -7,14 +7,14 @@
 pub module
 
 import ./src/input
-import ./src/link
-import ./src/partition { Partition }
-import ./src/parts { CleanedParts, clean_each }
+import ./src/link as linking
+import ./src/partition { Partition, cuts_no_link, has_connected_groups, lists_each_node_once }
+import ./src/parts { CleanedParts, clean_each, is_within_readings }
 import ./src/parts
 import ./src/tuning
 
 pub type InputError = input.InputError
-pub type Link = link.Link
+pub type Link = linking.Link
 pub type Options = tuning.Options
 pub type Outcome = tuning.Outcome
 pub type Part = parts.Part
@@ -22,7 +22,7 @@ pub type Report = tuning.Report
 
 // Links each cell of a grid to the next one along each axis, with a weight of 1. The first axis
 // runs fastest, so in `grid([width, height])` the cell at (x, y) is node `y * width + x`.
-pub fn grid(sizes: [Size]) -> List<Link> { link.grid(sizes) }
+pub fn grid(sizes: [Size]) -> List<Link> { linking.grid(sizes) }
 
 // Connected nodes that share one cleaned value, which no neighbor of theirs has.
 pub data Region { value: F64?, nodes: List<Size> }
@@ -56,6 +56,20 @@ NotConverged is Shown {
 // deviation of the noise in each value. It fails unless every part converges.
 pub fn clean(values: [F64?], links: [Link], noise: F64, options: Options = Options {}) -> Cleaned
     fails InputError | NotConverged {
+  claim (fails InputError) == not input.is_valid(values, links, noise, options)
+  claim if succeeds {
+    result.has_true_parts(values.size, links)
+      and result.has_true_regions(links)
+      and result.is_within(values)
+      and result.is_justified(values, noise, options)
+  }
+
+  claim if succeeds {
+    every part in result.parts {
+      if part.report is some(report) { report.outcome is not :out_of_iterations }
+    }
+  }
+
   cleaned = clean_best_effort(values, links, noise, options)
   if not cleaned.is_converged() {
     fail NotConverged { max_iterations: options.max_iterations, gap: cleaned.gap() }
@@ -71,14 +85,35 @@ pub fn clean_best_effort(
   noise: F64,
   options: Options = Options {},
 ) -> Cleaned fails InputError {
+  claim succeeds == input.is_valid(values, links, noise, options)
+  claim if succeeds { result.has_true_parts(values.size, links) }
+  claim if succeeds { result.has_true_regions(links) }
+  claim if succeeds { result.is_within(values) }
+  claim if succeeds { result.is_justified(values, noise, options) }
+
   input.validate(values, links, noise, options)
-  joins = links.filter(join => join.weight > 0.0 and join.from != join.to)
-  with_regions(clean_each(values, joins, noise, options), joins)
+  joins = links.filter(link => link.weight > 0.0 and link.from != link.to)
+  with_regions(clean_each(values, joins, noise, options), links)
 }
 
-fn with_regions(take cleaned: CleanedParts, joins: [Link]) -> Cleaned {
+fn with_regions(take cleaned: CleanedParts, links: [Link]) -> Cleaned {
+  proved require every value in cleaned.values { value == value }
+
+  claim result.has_true_regions(links)
+  claim identical(result.values, old cleaned.values) and identical(result.parts, old cleaned.parts)
+  claim result.part_of == old cleaned.part_of
+
   values = cleaned.values
-  flats = Partition(values.size, joins.filter(join => values[join.from] == values[join.to]))
+  flat_links = links.filter(link => link.weight > 0.0 and values[link.from] == values[link.to])
+  flats = Partition(values.size, flat_links)
+  prove every a in 0..values.size {
+    every b in 0..values.size {
+      if flats.group_of[a] == flats.group_of[b] { values[a] == values[b] }
+    }
+  } by {
+    groups_are_flat(flats.group_of, flat_links, values, a)
+  }
+
   Cleaned {
     region_of: flats.group_of,
     regions: flats.groups.map(nodes => Region { value: values[nodes[0]], nodes }),
@@ -86,4 +121,58 @@ fn with_regions(take cleaned: CleanedParts, joins: [Link]) -> Cleaned {
     part_of: cleaned.part_of,
     parts: cleaned.parts,
   }
+}
+
+// No flat link runs between the nodes that have this node's value and those that don't.
+proof fn groups_are_flat(group_of: [Size], flat_links: [Link], values: [F64?], node: Int) {
+  require 0 <= node < values.size, values.size == group_of.size, values.size <= 1 << 32
+  require values[node] == values[node], has_connected_groups(group_of, flat_links)
+  require every link in flat_links {
+    0 <= link.from < values.size
+      and 0 <= link.to < values.size
+      and values[link.from] == values[link.to]
+  }
+
+  claim every other in 0..values.size {
+    if group_of[other] == group_of[node] { values[other] == values[node] }
+  }
+
+  side = values.map(value => value == values[node])
+  prove cuts_no_link(side, flat_links)
+}
+
+// The claims above are written in these terms, which are never compiled.
+
+// The parts are just the sets of nodes that links of positive weight connect.
+spec fn Cleaned.has_true_parts(self, node_count: Size, links: [Link]) -> Bool {
+  joins = links.filter(link => link.weight > 0.0)
+  @values.size == node_count
+    and @part_of.size == node_count
+    and lists_each_node_once(@part_of, @parts.map(part => part.nodes))
+    and (every link in joins { @part_of.get(link.from) == @part_of.get(link.to) })
+    and has_connected_groups(@part_of, joins)
+}
+
+// Each node is in one region, and has its value. Linked nodes share a region if they share a value,
+// and a region is connected without leaving it.
+spec fn Cleaned.has_true_regions(self, links: [Link]) -> Bool {
+  flat_links =
+    links.filter(link => link.weight > 0.0 and @values.get(link.from) == @values.get(link.to))
+  @region_of.size == @values.size
+    and lists_each_node_once(@region_of, @regions.map(region => region.nodes))
+    and (every node, region in @region_of { @regions[region].value == @values[node] })
+    and (every link in flat_links { @region_of.get(link.from) == @region_of.get(link.to) })
+    and has_connected_groups(@region_of, flat_links)
+}
+
+spec fn Cleaned.is_within(self, readings: [F64?]) -> Bool {
+  every node, value in @values {
+    @part_of.get(node) is some(at)
+      and @parts.get(at) is some(part)
+      and is_within_readings(value, part.nodes, readings)
+  }
+}
+
+spec fn Cleaned.is_justified(self, readings: [F64?], noise: F64, options: Options) -> Bool {
+  every part in @parts { part.is_justified(readings, noise, options) }
 }

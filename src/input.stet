@@ -36,7 +36,24 @@ InputError is Shown {
   }
 }
 
+pub spec fn is_valid(values: [F64?], links: [Link], noise: F64, options: Options) -> Bool {
+  values.size <= 1 << 32
+    and links.size <= 1 << 31
+    and (every value in values {
+      if value is some(number) { -1e100 <= number <= 1e100 }
+    })
+    and (every link in links {
+      0 <= link.from < values.size and 0 <= link.to < values.size and 0.0 <= link.weight <= 1e100
+    })
+    and (noise == 0.0 or 1e-100 <= noise <= 1e100)
+    and 0.0 < options.tolerance < 1.0
+    and 0.0 < options.noise_tolerance < 1.0
+    and options.max_iterations >= 1
+}
+
 pub fn validate(values: [F64?], links: [Link], noise: F64, options: Options) fails InputError {
+  claim succeeds == is_valid(values, links, noise, options)
+
   if values.size > max_nodes or links.size > max_edges { fail :too_large }
   for node, value in values {
     if value is some(number) and not number.abs() <= largest { fail :bad_value(node) }

@@ -112,6 +112,6 @@ pub spec fn has_connected_groups(group_of: [Size], links: [Link]) -> Bool {
   }
 }
 
-spec fn cuts_no_link(side: [Bool], links: [Link]) -> Bool {
+pub spec fn cuts_no_link(side: [Bool], links: [Link]) -> Bool {
   every link in links { side.get(link.from) == side.get(link.to) }
 }
