@@ -1,0 +1,59 @@
+// Cleans inputs of a real size, and says how long each took.
+
+import denoise { Link }
+import random
+
+data Wrong { name: Text, what: Text }
+
+Wrong is Shown {
+  fn text(self) -> Text { "{@name}: {@what}" }
+}
+
+// Adds noise of 1 to the truth, hides a share of it, and expects most of that noise to be removed.
+fn try_out(name: Str, truth: [F64], links: [Link], unknown_share: F64, allowed_error: F64) {
+  var rng = random.new(3), values = List<F64?>()
+  for level in truth {
+    values.push(if rng.chance(unknown_share) { none } else { level + rng.normal() })
+  }
+
+  start = Clock.monotonic()
+  cleaned = denoise.clean(values, links, 1.0)
+  elapsed = Clock.monotonic() - start
+
+  var squares = 0.0
+  for node, value in cleaned.values {
+    level = value else fail Wrong { name, what: "node {node} has no value" }
+    squares += (level - truth[node]).powi(2)
+  }
+
+  error = (squares / F64(truth.size)).sqrt()
+  Console.print("{name}: {cleaned.regions.size} regions, error {error.to_fixed(3)}, in {elapsed}")
+  if not error < allowed_error { fail Wrong { name, what: "the error is {error}" } }
+}
+
+fn disc(side: Size) -> List<F64> {
+  List.filled_by(side * side, node => {
+    radius = F64(node % side - side / 2).hypot(F64(node / side - side / 2))
+    if radius < F64(side) / 3.0 { 5.0 } else { 0.0 }
+  })
+}
+
+fn stripes(node_count: Size, width: Size) -> List<F64> {
+  List.filled_by(node_count, node => F64(node / width % 2 * 5))
+}
+
+fn main() {
+  try_out("a picture of 1000 × 1000", disc(1000), denoise.grid([1000, 1000]), 0.0, 0.2)
+  try_out("a picture of 256 × 256, 30% unknown", disc(256), denoise.grid([256, 256]), 0.3, 0.3)
+  try_out(
+    "a volume of 64 × 64 × 64",
+    stripes(1 << 18, 1 << 17),
+    denoise.grid([64, 64, 64]),
+    0.0,
+    0.2,
+  )
+  try_out("a signal of 200,000", stripes(200_000, 1000), denoise.grid([200_000]), 0.0, 0.2)
+
+  chains = denoise.grid([200_000]).filter(link => link.to % 20 != 0)
+  try_out("10,000 parts of 20", stripes(200_000, 10), chains, 0.0, 0.8)
+}
