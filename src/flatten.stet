@@ -9,7 +9,7 @@ import ./problem { Problem }
 
 // Merging two regions can call for another merge. A few passes settle a good estimate, and a poor
 // one isn't worth more.
-const merge_passes = 8
+const merge_passes = 64
 
 // Each region's level and count are kept at its root node.
 type Regions { sets: UnionFind, levels: List<F64>, observed_counts: List<Int> }
@@ -41,7 +41,12 @@ pub fn flatten(
 
   var regions = Regions(problem, sets, borders, estimate)
   for _ in 0..merge_passes {
-    if not regions.merge_uphill(borders, resolution) { break }
+    border_count = borders.size
+    regions.merge_uphill(edit borders, resolution)
+    if borders.size == border_count { break }
+
+    // A run of merges only gets far in the direction of the pass.
+    borders.reverse()
   }
 
   if problem.observed_count < problem.node_count() { regions.absorb_unobserved(problem) }
@@ -80,20 +85,17 @@ fn Regions.new(
   Regions { sets, levels, observed_counts }
 }
 
-// Merges the regions on either side of each border whose flow doesn't run downhill. Returns whether
-// there were any.
-fn Regions.merge_uphill(edit self, borders: [Border], resolution: F64) -> Bool {
-  var has_merged = false
-  for border in borders {
+// Merges the regions on either side of each border whose flow doesn't run downhill, and drops the
+// borders that are no longer between two regions.
+fn Regions.merge_uphill(edit self, edit borders: List<Border>, resolution: F64) {
+  borders.retain(border => {
     upper = @sets.find(border.upper)
     lower = @sets.find(border.lower)
-    if upper != lower and @levels[upper] - @levels[lower] <= resolution {
-      _ = @merge(upper, lower)
-      has_merged = true
-    }
-  }
-
-  has_merged
+    if upper == lower { return false }
+    is_downhill = @levels[upper] - @levels[lower] > resolution
+    if not is_downhill { _ = @merge(upper, lower) }
+    is_downhill
+  })
 }
 
 // Merges each region that has no readings into the neighbor whose level is nearest.

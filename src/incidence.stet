@@ -50,8 +50,7 @@ pub fn Incidence.nearest_readings(self, problem: Problem) -> List<F64> {
 
   while queue.pop_front() is some(node) {
     for end in @ends_at(node) {
-      edge = problem.edges[end >> 1]
-      neighbor = if edge.from == node { edge.to } else { edge.from }
+      neighbor = problem.edges[end >> 1].other_end(node)
       if filled[neighbor] is none {
         filled[neighbor] = filled[node]
         queue.push_back(neighbor)

@@ -17,6 +17,10 @@ pub data Edge { from: u32, to: u32, weight: F64 }
 // The most that may flow along the edge, either way.
 pub fn Edge.capacity(self, strength: F64) -> F64 { strength * @weight }
 
+pub fn Edge.other_end(self, node: Size) -> u32 {
+  if @from == node { @to } else { @from }
+}
+
 pub type Problem {
   pub readonly readings: List<F64?>,
   pub readonly edges: List<Edge>,

@@ -1,11 +1,12 @@
 // Chooses which strength to try next.
 //
-// What a strength removes never shrinks as the strength grows, and never grows faster than it does.
-// So on logarithmic scales it's a curve whose slope is between 0 and 1, and this finds where that
-// reaches the noise: by secants, inside a bracket that's halved whenever a secant would leave it.
+// While the regions stay the same, the square of what's removed is a straight line in the square of
+// the strength, and it bends downward as they merge. So a secant through those squares approaches
+// the noise from below, which matters because too great a strength is slow to solve. Once there's a
+// bracket, it's halved whenever a secant would leave it.
 
-// Both are logarithms: of a strength, and of what it removed divided by the noise.
-data Trial { position: F64, miss: F64 }
+// A position is the logarithm of a strength. The ratio is what it removed, divided by the noise.
+data Trial { position: F64, ratio: F64 }
 
 pub type Search {
   position: F64,
@@ -30,14 +31,16 @@ pub fn Search.strength(self) -> F64 { @position.exp() }
 // Moves on from a strength that's certain to be on the wrong side. `ratio` is what it removed,
 // divided by the noise.
 pub fn Search.reject(edit self, ratio: F64) {
-  trial = Trial { position: @position, miss: ratio.ln() }
+  trial = Trial { position: @position, ratio }
   if ratio < 1.0 { @too_weak = @position } else { @too_strong = @position }
 
   // With one trial to go by, take the middle of the slopes that are possible.
-  slope = if @previous is some(previous) { slope_between(previous, trial) } else { 0.5 }
+  slope = if @previous is some(previous) { trial.slope_from(previous) } else { 0.5 }
   @previous = trial
 
-  @position = @next_position(-trial.miss / slope).clamp(least_position, greatest_position)
+  growth = 1.0 + (1.0 / (ratio * ratio) - 1.0) / slope
+  move = max(growth, 0.0).ln() / 2.0
+  @position = @next_position(move).clamp(least_position, greatest_position)
 }
 
 // Goes as far along a secant's move as it can be trusted.
@@ -56,7 +59,11 @@ fn Search.next_position(edit self, move: F64) -> F64 {
   position
 }
 
-// Trials are approximate, and may have removed nothing, so this keeps to what the curve can do.
-fn slope_between(a: Trial, b: Trial) -> F64 {
-  ((b.miss - a.miss) / (b.position - a.position)).max_ignoring_nan(1e-9).min_ignoring_nan(1.0)
+// The secant's slope, with this trial's squares as the units. What's removed never shrinks as the
+// strength grows, and never grows faster, so the true slope is from 0 to 1. Trials are approximate,
+// and may have removed nothing, so this keeps to that range.
+fn Trial.slope_from(self, other: Trial) -> F64 {
+  rise = 1.0 - (other.ratio / @ratio).powi(2)
+  run = 1.0 - (2.0 * (other.position - @position)).exp()
+  (rise / run).max_ignoring_nan(1e-18).min_ignoring_nan(1.0)
 }

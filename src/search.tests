@@ -11,12 +11,21 @@ fn trials_needed(first_strength: F64, ratio_at: fn(F64) -> F64) -> Int {
 }
 
 test "a smooth curve takes few trials" {
-  expect trials_needed(each(0.3, 1.0, 9.0), strength => (strength / 2.0).pow(0.3)) <= 5
+  expect trials_needed(each(0.3, 1.0, 9.0), strength => (strength / 2.0).pow(0.3)) <= 7
+}
+
+test "it doesn't overshoot the end of a plateau" {
+  needed = trials_needed(1.0, strength => {
+    expect strength < 5000.0
+    (0.81 + (strength / 1e4).powi(2)).sqrt()
+  })
+
+  expect needed <= 7
 }
 
 test "it crosses a long stretch where the strength changes nothing" {
-  expect trials_needed(1.0, strength => (strength * 1e-200).clamp(0.5, 3.0)) <= 30
-  expect trials_needed(1.0, strength => min(strength * 1e200, 1.01)) <= 30
+  expect trials_needed(1.0, strength => (strength * 1e-200).clamp(0.5, 3.0)) <= 35
+  expect trials_needed(1.0, strength => min(strength * 1e200, 1.01)) <= 35
 }
 
 test "it carries on from a strength that removed nothing" {

@@ -20,6 +20,7 @@ pub type Solver {
   pub readonly flows: List<F64>,
   // The values' step size. The flows' is its inverse, which is what keeps the pair stable.
   balance: F64 = 1.0,
+  steps_taken: Size = 0,
 }
 
 pub fn Solver.new(problem: Problem) -> Solver {
@@ -58,6 +59,7 @@ pub fn Solver.run_round(edit self, problem: Problem, strength: F64, step_count: 
     @update_flows(problem.edges, strength, round, blend, reflected)
   }
 
+  @steps_taken += step_count
   @rebalance(round, step_count)
   @rebase()
 }
@@ -128,8 +130,7 @@ fn Solver.rebase(edit self) {
   }
 }
 
-// Gives the longer steps to the side that has further to go, judging by the last round. The limits
-// here only keep the balance steady and finite.
+// Gives the longer steps to the side that has further to go, judging by the last round.
 fn Solver.rebalance(edit self, round: Round, step_count: Size) {
   // These are sums of squares, weighted as the steps are.
   var value_travel = 0.0, flow_travel = 0.0, value_size = 0.0, flow_size = 0.0
@@ -155,5 +156,10 @@ fn Solver.rebalance(edit self, round: Round, step_count: Size) {
     1.0
   }
 
-  @balance = (@balance * (ideal / @balance).sqrt().clamp(0.25, 4.0)).clamp(1e-30, 1e30)
+  eased = @balance * (ideal / @balance).sqrt().clamp(0.25, 4.0)
+
+  // A flow that's still climbing to its capacity travels further the lower the balance is, which
+  // would drive it ever lower. Below this floor, it would suit only regions that are wider than the
+  // steps so far could have crossed.
+  @balance = eased.clamp(10.0 / F64(@steps_taken), 1e30)
 }

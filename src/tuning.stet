@@ -1,6 +1,7 @@
 // Cleans one connected part, tuning the strength until what's removed is the size of the noise.
 
 import math
+import ./tree { Tree }
 import ./flatten { flatten }
 import ./incidence { Incidence }
 import ./problem { Problem, Scores }
@@ -95,27 +96,55 @@ fn tuned(problem: Problem, goal: Goal) -> Fit {
   claim result.report.iterations <= goal.options.max_iterations
 
   max_iterations = goal.options.max_iterations
+  as_tree = Tree(problem)
   var solver = Solver(problem), search = Search(first_strength(problem, goal.noise))
-  var iterations = 0, strength_began = 0
+  var iterations = 0
   loop {
     decreases max_iterations - iterations
 
     strength = search.strength()
-    step_count = min(round_size(iterations - strength_began), max_iterations - iterations)
+    step_count = min(round_size(iterations), max_iterations - iterations)
     solver.run_round(problem, strength, step_count)
     iterations += step_count
 
-    values = flatten(problem, strength, solver.estimate(), solver.flows, resolution * goal.noise)
-    scores = problem.scores(strength, values, solver.flows)
+    var answer = flat_answer(problem, strength, solver, goal.noise)
+    if as_tree is some(tree) { answer.refine(problem, tree, strength, goal.noise) }
+    Answer { values, scores } = take answer
     outcome = goal.outcome(scores)
     if outcome == :matched_noise or iterations == max_iterations {
       return Fit { values, report: report_of(outcome, strength, scores, iterations) }
     }
 
-    if goal.rules_out_strength(scores) {
-      search.reject(scores.removed / goal.noise)
-      strength_began = iterations
-    }
+    if goal.rules_out_strength(scores) { search.reject(scores.removed / goal.noise) }
+  }
+}
+
+// Values, and their scores against the best flows that were found for them.
+data Answer { values: List<F64>, scores: Scores }
+
+fn flat_answer(problem: Problem, strength: F64, solver: Solver, noise: F64) -> Answer {
+  claim problem.is_in_range(result.values)
+
+  values = flatten(problem, strength, solver.estimate(), solver.flows, resolution * noise)
+  Answer { scores: problem.scores(strength, values, solver.flows), values }
+}
+
+// Sweeps usually stop gaining after a few. If they go on, the next round takes over.
+const max_sweeps = 30
+
+// Takes the flows from the values and the values from the flows in turn, while the score falls, and
+// keeps the answer with the least gap.
+fn Answer.refine(edit self, problem: Problem, tree: Tree, strength: F64, noise: F64) {
+  claim if problem.is_in_range(old @values) { problem.is_in_range(@values) }
+
+  var values = copy @values, last_score = F64.infinity()
+  for _ in 0..max_sweeps {
+    flows = tree.flows_for(problem, strength, values)
+    scores = problem.scores(strength, values, flows)
+    if scores.gap < @scores.gap { self = Answer { values, scores } }
+    if not scores.primal < last_score { break }
+    last_score = scores.primal
+    values = flatten(problem, strength, values, flows, resolution * noise)
   }
 }
 

@@ -104,3 +104,24 @@ test "the most extreme numbers give values in range, and a gap that's a number" 
     }
   }
 }
+
+// One step of 5, halfway through the nodes, under noise of 1.
+fn noisy_step(node_count: Size) -> List<F64?> {
+  var rng = random.new(3), values = List<F64?>()
+  for node in 0..node_count { values.push(F64(2 * node / node_count * 5) + rng.normal()) }
+  values
+}
+
+test "an overestimate of the noise, which needs a great strength, doesn't take long" {
+  cleaned = denoise.clean(noisy_step(300 * 2), denoise.grid([2, 300]), 1.1, Options {
+    max_iterations: 2000,
+  })
+
+  expect cleaned.regions.size < 10
+}
+
+test "a long signal converges in far fewer iterations than its regions have nodes" {
+  cleaned =
+    denoise.clean(noisy_step(4000), denoise.grid([4000]), 1.1, Options { max_iterations: 200 })
+  expect cleaned.regions.size < 10
+}
