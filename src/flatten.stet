@@ -40,16 +40,14 @@ pub fn flatten(
   }
 
   var regions = Regions(problem, sets, borders, estimate)
-  for _ in 0..merge_passes {
-    border_count = borders.size
-    regions.merge_uphill(edit borders, resolution)
-    if borders.size == border_count { break }
+  regions.settle(edit borders, resolution)
+  if problem.observed_count < problem.node_count() {
+    regions.absorb_unobserved(problem)
 
-    // A run of merges only gets far in the direction of the pass.
-    borders.reverse()
+    // Two regions at the same level may have been kept apart only by unknown nodes.
+    regions.settle(edit borders, resolution)
   }
 
-  if problem.observed_count < problem.node_count() { regions.absorb_unobserved(problem) }
   regions.sets.labels(estimate.size).map(root => problem.into_range(regions.levels[root]))
 }
 
@@ -83,6 +81,17 @@ fn Regions.new(
   }
 
   Regions { sets, levels, observed_counts }
+}
+
+fn Regions.settle(edit self, edit borders: List<Border>, resolution: F64) {
+  for _ in 0..merge_passes {
+    border_count = borders.size
+    @merge_uphill(edit borders, resolution)
+    if borders.size == border_count { return }
+
+    // A run of merges only gets far in the direction of the pass.
+    borders.reverse()
+  }
 }
 
 // Merges the regions on either side of each border whose flow doesn't run downhill, and drops the

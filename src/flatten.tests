@@ -1,5 +1,5 @@
 import ./solver { Solver }
-import /tests/model { Halves, Sample }
+import /tests/model { Halves, Model, Sample }
 import /tests/problems
 
 test "the right flows give the exact answer from a rough estimate" {
@@ -16,6 +16,13 @@ test "a ramp across unknown nodes becomes one step" {
   problem = problems.chain([0.0, none, none, none, none, 10.0])
   values = flatten(problem, 1.0, [1.0, 2.0, 3.5, 6.0, 7.5, 9.0], List.filled(5, -1.0), 0.0)
   expect values == [1.0, 1.0, 1.0, 9.0, 9.0, 9.0]
+}
+
+test "level regions that an unknown node kept apart become one" {
+  links: List<(Int, Int, F64)> = [(0, 1, 1.0), (2, 1, 1.0), (1, 3, 2.0)]
+  problem = problems.of_model(Model { readings: [9.0, none, 9.0 + 1e-12, 0.0], links })
+  values = flatten(problem, 1.0, [8.0, 7.0, 8.0, 2.0], [1.0, 1.0, 2.0], 1e-9)
+  expect values[0] == values[1] and values[1] == values[2] and values[3] == 2.0
 }
 
 test "flattened values are the best ones, with exactly their ties" (
