@@ -13,3 +13,14 @@
 5. The gap is a true bound: no other values score better than mine by more than that.
 6. I'm told that the noise was matched only if what was removed is as large as the noise.
 7. Bad input is refused, and never turned into an answer.
+
+## Other rules
+- Links have no direction. Repeated links add up, and a link of weight 0 or from a node to itself joins nothing.
+- A jump is charged link by link, so on a grid a diagonal border costs more than a straight one.
+- A NaN is refused, and isn't taken to mean unknown.
+- Where unknown nodes have several equally good values, they take a neighboring region's, so each region that has a value has an observed node.
+- A part with nothing observed is one region with no value, has no report, and counts as converged.
+- With a noise of 0, observed values are returned unchanged, and an unknown node takes the one that's the fewest links away.
+- A `:flat` part's strength is infinite.
+- A tolerance or a noise that's finer than the floats can resolve, or links so weak that no finite strength removes enough, ends as out of iterations.
+- Regions and parts are numbered in the order of their first nodes.

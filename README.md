@@ -1,3 +1,70 @@
 # denoise
 
-Removes noise from values on a grid or a graph, and keeps their edges. SPEC.md describes it.
+Removes noise from values on any grid or graph, and keeps their edges. Give it a value for each node (or `none` if it's unknown), weighted links, and the noise's standard deviation. It returns cleaned values, the flat regions that they form, and a bound on how far they are from the best.
+
+Add it to a program with `stet add PATH/TO/THIS/FOLDER local/denoise`.
+
+```stet
+import local/denoise
+
+fn main() {
+  readings: List<F64?> = [1.2, 0.8, none, 1.0, 5.1, 4.7, 5.2]
+  cleaned = denoise.clean(readings, denoise.grid([readings.size]), 0.25)
+  for region in cleaned.regions {
+    Console.print("nodes {region.nodes} are {region.value?.to_fixed(1) else "unknown"}")
+  }
+}
+```
+```text
+nodes [0, 1, 2, 3] are 1.2
+nodes [4, 5, 6] are 4.8
+```
+
+For a picture, use `denoise.grid([width, height])` with the pixels in rows. For any other graph, list links such as `denoise.Link { from: 0, to: 5, weight: 2.0 }`. A heavier link holds its two nodes together more firmly. [demo/main.stet](demo/main.stet) cleans a small picture and draws it as text. Build it with `stet build demo/main.stet -o tmp/demo`.
+
+## What it computes
+It minimizes this score, by paired primal and dual updates:
+
+    Σ observed nodes (cleaned − observed)² / 2  +  strength × Σ links weight × |jump across the link|
+
+Each connected *part* of the graph gets its own strength, which is tuned until the root mean square of what was removed equals the noise. If the estimate is too low some noise stays, and if it's too high real contrast is lost, so it's safer to err low.
+
+| Call | What it does |
+|-|-|
+| `clean(values, links, noise, options)` | Returns a `Cleaned`. It fails with an `InputError`, or with `NotConverged` if a part runs out of iterations. `options` may be left out. |
+| `clean_best_effort(…)` | The same, but returns such a part as it stands. Ask `is_converged()`. |
+| `grid(sizes)` | Returns the links of a grid with any number of axes. |
+
+| In a `Cleaned` | |
+|-|-|
+| `values` | One for each node. It's `none` only in a part where nothing was observed. |
+| `regions`, `region_of` | Each flat region's `value` and `nodes`, and each node's region. |
+| `gap()` | The primal score less the dual score. At the chosen strengths, no values score better by more than this. |
+| `parts`, `part_of` | Each part's `nodes`, and a `report` of its `outcome`, `strength`, `primal_score`, `dual_score()`, `gap`, `removed` and `iterations`. |
+
+An outcome is `:matched_noise`, `:flat` (noise explains all of the part's variation, so it becomes its mean) or `:out_of_iterations`.
+
+| In `Options` | Default | |
+|-|-|-|
+| `tolerance` | 1e-5 | A part has converged once its gap is at most `tolerance × observed nodes × noise²`. |
+| `noise_tolerance` | 0.01 | How far what's removed may be from the noise, as a fraction of it. |
+| `max_iterations` | 100,000 | The most updates for each part, over all the strengths that are tried. |
+
+Values can be up to ±1e100, weights from 0 to 1e100, and the noise 0 or from 1e-100 to 1e100, so that squares fit in a float. There can be up to 2^32 nodes and 2^31 links.
+
+On four cores, a picture of 1000 × 1000 takes about 2 s and 330 MB, and one of 3000 × 3000 takes 17 s. Unknown nodes and very wide regions take longer: the smaller picture takes 11 s with 30% unknown, and 23 s with the noise overestimated by 10%.
+
+## What's proved
+These hold for every call of `clean` or `clean_best_effort` that returns.
+- Every node is in exactly one region and has that region's value. A region is connected, and linked nodes with the same value share a region.
+- The parts are exactly the sets of nodes that links of positive weight connect.
+- Each cleaned value lies between two values that were observed in its own part. A node is left unknown just if its part has none.
+- A part is reported as converged only if its reported gap meets the tolerance, and as matching the noise only if its reported `removed` does. `clean` returns only converged parts.
+- Input is refused just if it's outside the limits above, a link names a missing node, a tolerance isn't between 0 and 1, or `max_iterations` is below 1.
+
+## What's only tested
+- That the reported scores, `gap` and `removed` are right, and that the gap is a true bound. They're compared with an exact brute-force solver on small graphs. The gap is computed in ordinary floats, so it's a bound up to rounding.
+- That a part's answer is exactly what it would be with the other parts taken away.
+- That it converges, on random graphs, pictures and signals of up to a million nodes.
+- That it doesn't panic or hang, even on extreme numbers. Indexes, and that no cleaned value is NaN, are checked at run time.
+- That `grid` makes the right links.

@@ -48,7 +48,7 @@ pub data NotConverged { max_iterations: Int, gap: F64 }
 
 NotConverged is Shown {
   fn text(self) -> Text {
-    "denoising didn't converge within max_iterations ({@max_iterations}), and left a gap of {@gap}"
+    "denoising didn't meet its tolerances in max_iterations ({@max_iterations}); the gap is {@gap}"
   }
 }
 
