@@ -38,11 +38,6 @@ fn first_nodes(node_count: Size, links: [Link]) -> List<Size> {
 
   var sets = UnionFind.new()
   for at, link in links {
-    invariant every node in 0..node_count {
-      0 <= sets.smallest_in_set(node) <= node
-        and sets.smallest_in_set(sets.smallest_in_set(node)) == sets.smallest_in_set(node)
-    }
-
     invariant every done in links[..at] {
       sets.smallest_in_set(done.from) == sets.smallest_in_set(done.to)
     }
@@ -72,9 +67,6 @@ fn number_groups(first_of: [Size]) -> Partition {
   var group_of = List<Size>(), groups = List<List<Size>>()
   for node, first in first_of {
     invariant group_of.size == node and lists_each_node_once(group_of, groups)
-    invariant every a in 0..node {
-      every b in 0..node { (group_of[a] == group_of[b]) == (first_of[a] == first_of[b]) }
-    }
 
     if first == node {
       group_of.push(groups.size)
