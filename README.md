@@ -65,6 +65,6 @@ These hold for every call of `clean` or `clean_best_effort` that returns.
 ## What's only tested
 - That the reported scores, `gap` and `removed` are right, and that the gap is a true bound. They're compared with an exact brute-force solver on small graphs. The gap is computed in ordinary floats, so it's a bound up to rounding.
 - That a part's answer is exactly what it would be with the other parts taken away.
-- That it converges, on random graphs, pictures and signals of up to a million nodes.
+- That it converges, on small random graphs, long signals, and pictures of up to a million nodes.
 - That it doesn't panic or hang, even on extreme numbers. Indexes, and that no cleaned value is NaN, are checked at run time.
 - That `grid` makes the right links.

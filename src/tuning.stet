@@ -67,6 +67,8 @@ pub fn fit(problem: Problem, noise: F64, options: Options) -> Fit {
   claim result.report.iterations <= options.max_iterations
 
   goal = Goal { noise, options, observed_count: problem.observed_count }
+  if noise == 0.0 { return untouched(problem, goal) }
+
   mean = problem.mean()
   scores = problem.flat_scores(mean)
   if goal.is_gap_met(scores) and scores.removed - noise <= goal.slack() {
@@ -74,7 +76,7 @@ pub fn fit(problem: Problem, noise: F64, options: Options) -> Fit {
     return Fit { values: List.filled(problem.node_count(), mean), report }
   }
 
-  if noise == 0.0 { untouched(problem, goal) } else { tuned(problem, goal) }
+  tuned(problem, goal)
 }
 
 // With no noise the strength is 0, and the readings are the best values.

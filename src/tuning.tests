@@ -23,6 +23,10 @@ test "with no noise, nothing is removed" {
   expect report.outcome == :matched_noise and report.strength == 0.0
 }
 
+test "with no noise, even readings whose squares underflow are left alone" {
+  expect fit(problems.chain([0.0, 1e-170]), 0.0, Options {}).values == [0.0, 1e-170]
+}
+
 test "it converges on the best values for a strength that matches the noise" (
   sample: Sample,
   halves: Halves,
