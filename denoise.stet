@@ -41,6 +41,10 @@ pub data Cleaned {
 pub fn Cleaned.gap(self) -> F64 { @parts.sum(part => part.report?.gap else 0.0) }
 
 pub fn Cleaned.is_converged(self) -> Bool {
+  claim result == every part in @parts {
+    if part.report is some(report) { report.outcome is not :out_of_iterations }
+  }
+
   @parts.all(part => part.report?.is_converged() else true)
 }
 
@@ -67,6 +71,15 @@ pub fn clean(values: [F64?], links: [Link], noise: F64, options: Options = Optio
   claim if succeeds {
     every part in result.parts {
       if part.report is some(report) { report.outcome is not :out_of_iterations }
+    }
+  }
+
+  // It's the best effort, which is held back only if a part ran out of iterations.
+  claim if clean_best_effort(values, links, noise, options) returns best {
+    if best.is_converged() {
+      succeeds and identical(result, best)
+    } else {
+      fails NotConverged(failure) and identical(failure.gap, best.gap())
     }
   }
 

@@ -39,6 +39,49 @@ test "running out of iterations is never called convergence" {
   expect not cleaned.is_converged() and cleaned.parts[0].report?.iterations == 3
 }
 
+// Two copies of a ring, with a node between them that's unknown and unlinked. One step leaves each
+// of them far from its best.
+fn two_rings() -> (Model, Model) {
+  ring = Model {
+    readings: [3.0, 5.0, 0.0, 0.0, 0.0],
+    links: List.filled_by(5, node => (node, (node + 1) % 5, 1.0)),
+  }
+
+  second_links = ring.links.map(((from, to, weight)) => (from + 6, to + 6, weight))
+  readings = ring.readings + [none] + ring.readings
+  (ring, Model { readings, links: ring.links + second_links })
+}
+
+test "the whole gap is the sum of the parts' gaps, and covers what all of them could gain" {
+  (ring, both) = two_rings()
+  cleaned = clean_best_effort(both.readings, links_of(both), 1.0, Options { max_iterations: 1 })
+  report = cleaned.parts[0].report else panic("the ring has readings")
+  values = cleaned.values[..5].filter_map(value => value)
+  loss = ring.primal_score(report.strength, values) - ring.best_score(report.strength)
+  expect loss > 0.1 and cleaned.gap() >= 2.0 * loss
+  expect cleaned.gap() == 2.0 * report.gap
+}
+
+test "a failure to converge carries the gap that was left, and says it" {
+  (_, both) = two_rings()
+  options = Options { max_iterations: 1 }
+  gap = clean_best_effort(both.readings, links_of(both), 1.0, options).gap()
+  _ = clean(both.readings, links_of(both), 1.0, options) catch NotConverged(failure) {
+    expect failure == NotConverged { max_iterations: 1, gap }
+    return
+  }
+
+  panic("one step was enough to converge")
+}
+
+expect "{NotConverged { max_iterations: 7, gap: 0.5 }}"
+  == "denoising didn't meet its tolerances in max_iterations (7); the gap is 0.5"
+
+test "the defaults are those that README.md gives" {
+  expect Options {} == Options { tolerance: 1e-5, noise_tolerance: 0.01, max_iterations: 100_000 }
+  expect Link { from: 0, to: 1 }.weight == 1.0
+}
+
 expect clean([1.0], grid([2]), 1.0) fails InputError.bad_link_end(0)
 
 // The part as a graph of its own.

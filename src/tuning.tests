@@ -51,6 +51,7 @@ test "the gap is a true bound, however early the work is cut off" (sample: Sampl
   Fit { values, report } = fit(problems.of_model(model), 0.5, options)
   expect report.iterations <= limit
   expect report.primal_score.is_near(model.primal_score(report.strength, values), 1e-9)
+  expect (report.primal_score - report.dual_score()).is_near(report.gap, 1e-9)
   expect report.dual_score() <= model.best_score(report.strength) + 1e-9
 }
 
