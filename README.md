@@ -33,7 +33,7 @@ Each connected *part* of the graph gets its own strength, which is tuned until t
 |-|-|
 | `clean(values, links, noise, options)` | Returns a `Cleaned`. It fails with an `InputError`, or with `NotConverged` if a part runs out of iterations. `options` may be left out. |
 | `clean_best_effort(…)` | The same, but returns such a part as it stands. Ask `is_converged()`. |
-| `grid(sizes)` | Returns the links of a grid with any number of axes. |
+| `grid(sizes)` | Returns the links of a grid with any number of axes. It fails with `:too_large` if there would be more than `clean` accepts. |
 
 | In a `Cleaned` | |
 |-|-|

@@ -22,7 +22,8 @@ pub type Report = tuning.Report
 
 // Links each cell of a grid to the next one along each axis, with a weight of 1. The first axis
 // runs fastest, so in `grid([width, height])` the cell at (x, y) is node `y * width + x`.
-pub fn grid(sizes: [Size]) -> List<Link> { linking.grid(sizes) }
+// It fails with `:too_large` if the grid has more nodes or links than `clean` accepts.
+pub fn grid(sizes: [Size]) -> List<Link> fails InputError { linking.grid(sizes) }
 
 // Connected nodes that share one cleaned value, which no neighbor of theirs has.
 pub data Region { value: F64?, nodes: List<Size> }
