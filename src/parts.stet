@@ -4,6 +4,7 @@ import parallel
 import ./link { Link }
 import ./partition { Partition, has_connected_groups, lists_each_node_once }
 import ./problem { Edge, Problem }
+import ./repeats
 import ./tuning { Fit, Options, Report }
 import ./tuning
 
@@ -65,7 +66,7 @@ pub fn clean_each(readings: [F64?], links: [Link], noise: F64, options: Options)
 }
 
 fn fit_part(take readings: List<F64?>, edges: [Edge], noise: F64, options: Options) -> Fit? {
-  tuning.fit(try Problem(readings, copy edges), noise, options)
+  tuning.fit(try Problem(readings, repeats.merged(edges)), noise, options)
 }
 
 // Each node's number within its own part.

@@ -42,6 +42,18 @@ fn stripes(node_count: Size, width: Size) -> List<F64> {
   List.filled_by(node_count, node => F64(node / width % 2 * 5))
 }
 
+// Wide levels and an overestimate of the noise make regions that only the shortcut for trees can
+// cross in time. Listing a link twice mustn't lose it.
+fn try_repeated_link() {
+  var rng = random.new(3), values = List<F64?>()
+  for node in 0..100_000 { values.push(F64(node / 20_000 * 5) + rng.normal()) }
+
+  var links = denoise.grid([values.size])
+  links.push(links[0])
+  cleaned = denoise.clean(values, links, 1.05, denoise.Options { max_iterations: 200 })
+  Console.print("a signal of 100,000 with a repeated link: {cleaned.regions.size} regions")
+}
+
 fn main() {
   try_out("a picture of 1000 × 1000", disc(1000), denoise.grid([1000, 1000]), 0.0, 0.2)
   try_out("a picture of 256 × 256, 30% unknown", disc(256), denoise.grid([256, 256]), 0.3, 0.3)
@@ -56,4 +68,5 @@ fn main() {
 
   chains = denoise.grid([200_000]).filter(link => link.to % 20 != 0)
   try_out("10,000 parts of 20", stripes(200_000, 10), chains, 0.0, 0.8)
+  try_repeated_link()
 }

@@ -125,3 +125,21 @@ test "a long signal converges in far fewer iterations than its regions have node
     denoise.clean(noisy_step(4000), denoise.grid([4000]), 1.1, Options { max_iterations: 200 })
   expect cleaned.regions.size < 10
 }
+
+test "a long signal converges just as soon if a link is listed twice" {
+  links = denoise.grid([4000])
+  repeat = each(Link { from: 0, to: 1 }, Link { from: 1, to: 0 })
+  options = Options { max_iterations: 200 }
+  repeated = denoise.clean(noisy_step(4000), links + [repeat], 1.1, options)
+  heavier = [Link { from: 0, to: 1, weight: 2.0 }] + links[1..]
+  expect repeated == denoise.clean(noisy_step(4000), heavier, 1.1, options)
+}
+
+test "nothing changes if links are split or turned around, or idle ones are added" {
+  picture = noisy_picture(0.3)
+  links = denoise.grid([side, side])
+  respelled = links.map(link => Link { from: link.to, to: link.from, weight: 0.25 })
+    + links.map(link => Link { ..link, weight: 0.75 })
+    + [Link { from: 5, to: 5 }, Link { from: 0, to: 300, weight: 0.0 }]
+  expect denoise.clean(picture, respelled, 1.0) == denoise.clean(picture, links, 1.0)
+}

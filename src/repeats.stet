@@ -1,0 +1,40 @@
+// Adds up the edges that join the same two nodes. Left apart they'd form a cycle, and a signal
+// would then lose the shortcut for trees, without which it may not converge.
+
+import ./problem { Edge }
+
+// Returns one edge for each pair of nodes, in the order in which the pairs first appear. Each runs
+// from its lower node to its higher, so the direction that a link was given in changes nothing.
+pub fn merged(edges: [Edge]) -> List<Edge> {
+  claim every edge in edges {
+    any sum in result { joins_same_nodes(edge, sum) }
+  }
+
+  claim every at, sum in result {
+    every earlier in result[..at] { not joins_same_nodes(earlier, sum) }
+  }
+
+  claim every sum in result {
+    repeats = edges.filter(edge => joins_same_nodes(edge, sum))
+    repeats.size > 0 and identical(sum.weight, repeats.sum(edge => edge.weight))
+  }
+
+  var weights = Map<(u32, u32), F64>()
+  for at, edge in edges {
+    invariant every done in edges[..at] { weights.has(ends_of(done)) }
+    invariant every ends, weight in weights {
+      repeats = edges[..at].filter(done => ends_of(done) == ends)
+      ends.0 <= ends.1 and repeats.size > 0 and identical(weight, repeats.sum(done => done.weight))
+    }
+
+    weights.get_or_insert(ends_of(edge), 0.0) += edge.weight
+  }
+
+  weights.map(((from, to), weight) => Edge { from, to, weight })
+}
+
+fn ends_of(edge: Edge) -> (u32, u32) { (min(edge.from, edge.to), max(edge.from, edge.to)) }
+
+spec fn joins_same_nodes(a: Edge, b: Edge) -> Bool {
+  (a.from == b.from and a.to == b.to) or (a.from == b.to and a.to == b.from)
+}
