@@ -1,0 +1,94 @@
+// Compares answers for pictures and large graphs with the best ones, which minimum cuts find.
+
+import denoise { Link, Options, Report }
+import random
+import ./cuts
+import ./model { Model }
+
+// Cleans a connected model under noise of 1, and checks each number in its report.
+fn checked_report(model: Model, options: Options) -> Report {
+  links = model.links.map(((from, to, weight)) => Link { from, to, weight })
+  cleaned = denoise.clean_best_effort(model.readings, links, 1.0, options)
+  report = cleaned.parts[0].report else panic("the model has readings")
+  values = cleaned.values.filter_map(value => value)
+  best = cuts.best_values(model, report.strength)
+  score = model.primal_score(report.strength, values)
+  best_score = model.primal_score(report.strength, best)
+
+  rounding = 1e-9 * score
+  expect report.primal_score.is_near(score, rounding)
+  expect best_score - rounding <= score <= best_score + cleaned.gap() + rounding
+  expect report.dual_score() <= best_score + rounding
+
+  var count = 0.0, removed = 0.0, distance = 0.0
+  for node, reading in model.readings {
+    observed = reading else continue
+    count += 1.0
+    removed += (values[node] - observed).powi(2)
+    distance += (values[node] - best[node]).powi(2)
+  }
+
+  expect report.removed.is_near((removed / count).sqrt(), 1e-9)
+  if report.is_converged() { expect distance / count <= 2.0 * options.tolerance }
+  report
+}
+
+// A disc on a slope, so that the best answer has both a sharp border and many small steps.
+fn picture(width: Size, height: Size, unknown_share: F64) -> Model {
+  var rng = random.new(5), readings = List<F64?>()
+  for node in 0..width * height {
+    (x, y) = (F64(node % width) / F64(width), F64(node / width) / F64(height))
+    value = 3.0 * x + rng.normal() + if (x - 0.5).hypot(y - 0.5) < 0.3 { 5.0 } else { 0.0 }
+    readings.push(if rng.chance(unknown_share) { none } else { value })
+  }
+
+  links = denoise.grid([width, height]) catch _ { panic("the picture is small") }
+  Model { readings, links: links.map(link => (link.from, link.to, link.weight)) }
+}
+
+test "a picture is within its gap of the best" {
+  report = checked_report(picture(24, 20, each(0.0, 0.3, 0.8)), Options {})
+  expect report.outcome == :matched_noise
+}
+
+test "a picture is within its gap of the best, however early the work is cut off" {
+  options = Options { max_iterations: each(1, 7, 40) }
+  report = checked_report(picture(24, 20, each(0.0, 0.3)), options)
+  expect report.outcome == :out_of_iterations and report.iterations == options.max_iterations
+}
+
+test "a long signal, which takes the shortcut for trees, is within its gap of the best" {
+  expect checked_report(picture(2000, 1, each(0.0, 0.3)), Options {}).outcome == :matched_noise
+}
+
+// The solver works in batches of 8192. The weights differ, so that no batch can stand in for
+// another.
+test "a picture that's split into batches is within its gap of the best" {
+  set_time_limit(120s)
+  var model = picture(150, 120, 0.1), rng = random.new(6)
+  for edit link in model.links { link.2 = 0.5 + rng.float() }
+  expect checked_report(model, Options {}).outcome == :matched_noise
+}
+
+test "a random graph with loops and repeats is within its gap of the best" (
+  seed: u32,
+  is_cut_off: Bool,
+) {
+  var rng = random.new(seed), model = Model { readings: [-9.0, 30.0], links: [(0, 1, 1.0)] }
+  node_count = rng.between(6, 60)
+  unknown_share = rng.float()
+  for node in 2..node_count {
+    value = rng.normal() + 4.0 * F64(rng.below(3))
+    model.readings.push(if rng.chance(unknown_share) { none } else { value })
+    model.links.push((node, rng.below(node), rng.normal().exp()))
+  }
+
+  // With no more links it's a tree.
+  for _ in 0..rng.below(3) * rng.below(node_count) {
+    model.links.push((rng.below(node_count), rng.below(node_count), rng.normal().exp()))
+  }
+
+  options = if is_cut_off { Options { max_iterations: rng.between(1, 50) } } else { Options {} }
+  report = checked_report(model, options)
+  expect is_cut_off or report.outcome == :matched_noise
+}
