@@ -9,6 +9,7 @@
 // better the values could be.
 
 import math
+import ./scoring
 
 // A link in the part's own numbering. Its ends differ, and its weight is positive. A positive flow
 // leaves `from`, and so takes value away from it.
@@ -30,6 +31,9 @@ pub type Problem {
 }
   claim @observed_count == @readings.count(reading => reading is not none)
   claim @low <= @high and @readings.has(some(@low)) and @readings.has(some(@high))
+  claim every reading in @readings {
+    if reading is some(value) { @low <= value <= @high }
+  }
 
 // Returns none if no node was observed.
 pub fn Problem.new(take readings: List<F64?>, take edges: List<Edge>) -> Problem? {
@@ -39,6 +43,7 @@ pub fn Problem.new(take readings: List<F64?>, take edges: List<Edge>) -> Problem
 
   claim (result is none) == every reading in (old readings) { reading is none }
   claim if result is some(problem) { identical(problem.readings, old readings) }
+  claim if result is some(problem) { identical(problem.edges, old edges) }
 
   observed = readings.filter_map(reading => reading)
   low = try observed.min()
@@ -85,9 +90,14 @@ pub data Scores {
 pub fn Problem.scores(self, strength: F64, values: [F64], flows: [F64]) -> Scores {
   require values.size == @readings.size, flows.size == @edges.size
 
+  claim identical(result.primal, scoring.primal_score(self, strength, values))
+  claim identical(result.removed, scoring.root_mean_square_removed(@readings, values))
+
   var outflows = List.filled(values.size, 0.0)
   var penalty = 0.0, gap = 0.0
   for at, edge in @edges {
+    invariant identical(penalty, scoring.penalty(@edges[..at], strength, values))
+
     flow = flows[at]
     outflows[edge.from] += flow
     outflows[edge.to] -= flow
@@ -101,12 +111,9 @@ pub fn Problem.scores(self, strength: F64, values: [F64], flows: [F64]) -> Score
     }
   }
 
-  var squares = 0.0
-  for node, value in values {
-    gap += @node_gap(@readings[node], value, outflows[node])
-    if @readings[node] is some(reading) { squares += (value - reading) * (value - reading) }
-  }
+  for node, value in values { gap += @node_gap(@readings[node], value, outflows[node]) }
 
+  squares = @squared_changes(values)
   Scores { primal: squares / 2.0 + penalty, gap, removed: (squares / F64(@observed_count)).sqrt() }
 }
 
@@ -114,14 +121,34 @@ pub fn Problem.scores(self, strength: F64, values: [F64], flows: [F64]) -> Score
 // can carry each reading's whole difference from the mean, and the only gap left is the level's own
 // distance from the mean.
 pub fn Problem.flat_scores(self, level: F64) -> Scores {
+  spec values = @readings.map(_ => level)
+
+  claim identical(result.primal, scoring.squared_changes(@readings, values) / 2.0)
+  claim identical(result.removed, scoring.root_mean_square_removed(@readings, values))
+
   changes = @readings.filter_map(reading => reading.map(value => level - value))
-  squares = math.dot(changes, changes)
+  squares = @squared_changes(List.filled(@node_count(), level))
   count = F64(@observed_count)
   Scores {
     primal: squares / 2.0,
     gap: math.exact_sum(changes).powi(2) / count / 2.0,
     removed: (squares / count).sqrt(),
   }
+}
+
+fn Problem.squared_changes(self, values: [F64]) -> F64 {
+  require values.size == @readings.size
+
+  claim identical(result, scoring.squared_changes(@readings, values))
+
+  var squares = 0.0
+  for node, value in values {
+    invariant identical(squares, scoring.squared_changes(@readings[..node], values))
+
+    if @readings[node] is some(reading) { squares += (value - reading) * (value - reading) }
+  }
+
+  squares
 }
 
 // How much lower a node's misfit plus `outflow × value` would be at the best value in range. For an

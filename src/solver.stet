@@ -7,6 +7,7 @@
 import parallel
 import ./incidence { Incidence }
 import ./problem { Edge, Problem }
+import ./scoring { are_within_capacities, is_within_capacity }
 
 // Enough nodes or edges to be worth a thread.
 const batch_size = 8192
@@ -42,7 +43,9 @@ pub fn round_size(steps_so_far: Size) -> Size { max(10, steps_so_far / 10) }
 
 // Runs one round. Afterward, the flows are within their capacities.
 pub fn Solver.run_round(edit self, problem: Problem, strength: F64, step_count: Size) {
-  require step_count > 0
+  require step_count > 0, @flows.size == problem.edges.size
+
+  claim are_within_capacities(@flows, problem.edges, strength)
 
   round = Round {
     shifts: @shifts,
@@ -52,7 +55,10 @@ pub fn Solver.run_round(edit self, problem: Problem, strength: F64, step_count: 
   }
 
   var reflected = List.filled(@shifts.size, 0.0)
-  for step in 1..=step_count {
+  for step in 1..step_count + 1 {
+    invariant @flows.size == problem.edges.size
+    invariant step <= step_count or are_within_capacities(@flows, problem.edges, strength)
+
     // The last step is a plain one, since a reflection can overshoot a capacity.
     blend = if step < step_count { Blend.reflect(F64(step) / F64(step + 1)) } else { :plain }
     @update_shifts(round, blend, edit reflected)
@@ -109,6 +115,11 @@ fn Solver.update_flows(
   blend: Blend,
   reflected: [F64],
 ) {
+  require @flows.size == edges.size
+
+  claim @flows.size == edges.size
+  claim if blend is :plain { are_within_capacities(@flows, edges, strength) }
+
   rate = 0.5 / @balance
   @flows.parallel_chunks(batch_size, (start, edit flows) => {
     for at, edit flow in flows {

@@ -2,6 +2,7 @@
 // finds those, where the solver's steps have to cross each region a link at a time.
 
 import ./problem { Problem }
+import ./scoring { are_within_capacities }
 
 // A node, and the edge that leads from it toward the root.
 data Branch { node: u32, edge: u32 }
@@ -43,12 +44,16 @@ pub fn Tree.new(problem: Problem) -> Tree? {
 // Returns the flows that carry off just what the values removed, as far as their capacities allow.
 // One that's cut short inside a region shows where the region should be split.
 pub fn Tree.flows_for(self, problem: Problem, strength: F64, values: [F64]) -> List<F64> {
+  claim are_within_capacities(result, problem.edges, strength)
+
   var surpluses = List.filled_by(values.size, node => {
     if problem.readings[node] is some(reading) { reading - values[node] } else { 0.0 }
   })
 
   var flows = List.filled(problem.edges.size, 0.0)
   for branch in @branches {
+    invariant are_within_capacities(flows, problem.edges, strength)
+
     edge = problem.edges[branch.edge]
     surplus = surpluses[branch.node]
     surpluses[edge.other_end(branch.node)] += surplus

@@ -5,6 +5,7 @@ import ./tree { Tree }
 import ./flatten { flatten }
 import ./incidence { Incidence }
 import ./problem { Problem, Scores }
+import ./scoring { are_flat_scores_of, are_scores_of, are_within_capacities }
 import ./search { Search }
 import ./solver { Solver, round_size }
 
@@ -56,6 +57,15 @@ pub spec fn Report.is_justified(self, observed_count: Size, noise: F64, options:
 
 pub data Fit { values: List<F64>, report: Report }
 
+// The report's numbers are those of the values, at the report's strength.
+pub spec fn Fit.is_scored(self, problem: Problem) -> Bool {
+  scores = Scores { primal: @report.primal_score, gap: @report.gap, removed: @report.removed }
+  match @report.outcome {
+    :flat => @report.strength == F64.infinity() and are_flat_scores_of(scores, problem, @values)
+    :matched_noise | :out_of_iterations => are_scores_of(scores, problem, @report.strength, @values)
+  }
+}
+
 // Levels that differ by less than this share of the noise differ only by rounding.
 const resolution = 1e-9
 
@@ -63,6 +73,7 @@ pub fn fit(problem: Problem, noise: F64, options: Options) -> Fit {
   require options.max_iterations > 0
 
   claim problem.is_in_range(result.values)
+  claim result.is_scored(problem)
   claim result.report.is_justified(problem.observed_count, noise, options)
   claim result.report.iterations <= options.max_iterations
 
@@ -82,6 +93,7 @@ pub fn fit(problem: Problem, noise: F64, options: Options) -> Fit {
 // With no noise the strength is 0, and the readings are the best values.
 fn untouched(problem: Problem, goal: Goal) -> Fit {
   claim problem.is_in_range(result.values)
+  claim result.is_scored(problem)
   claim result.report.is_justified(goal.observed_count, goal.noise, goal.options)
   claim result.report.iterations == 0
 
@@ -94,6 +106,7 @@ fn untouched(problem: Problem, goal: Goal) -> Fit {
 // wrong.
 fn tuned(problem: Problem, goal: Goal) -> Fit {
   claim problem.is_in_range(result.values)
+  claim result.is_scored(problem)
   claim result.report.is_justified(goal.observed_count, goal.noise, goal.options)
   claim result.report.iterations <= goal.options.max_iterations
 
@@ -125,7 +138,10 @@ fn tuned(problem: Problem, goal: Goal) -> Fit {
 data Answer { values: List<F64>, scores: Scores }
 
 fn flat_answer(problem: Problem, strength: F64, solver: Solver, noise: F64) -> Answer {
+  proved require are_within_capacities(solver.flows, problem.edges, strength)
+
   claim problem.is_in_range(result.values)
+  claim are_scores_of(result.scores, problem, strength, result.values)
 
   values = flatten(problem, strength, solver.estimate(), solver.flows, resolution * noise)
   Answer { scores: problem.scores(strength, values, solver.flows), values }
@@ -138,6 +154,9 @@ const max_sweeps = 30
 // keeps the answer with the least gap.
 fn Answer.refine(edit self, problem: Problem, tree: Tree, strength: F64, noise: F64) {
   claim if problem.is_in_range(old @values) { problem.is_in_range(@values) }
+  claim if are_scores_of(old @scores, problem, strength, old @values) {
+    are_scores_of(@scores, problem, strength, @values)
+  }
 
   var values = copy @values, last_score = F64.infinity()
   for _ in 0..max_sweeps {
