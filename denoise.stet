@@ -104,6 +104,7 @@ pub fn clean_best_effort(
   claim if succeeds { result.has_true_regions(links) }
   claim if succeeds { result.is_within(values) }
   claim if succeeds { result.is_justified(values, noise, options) }
+  claim if succeeds { result.has_independent_parts(values, links, noise, options) }
 
   input.validate(values, links, noise, options)
   joins = links.filter(link => link.weight > 0.0 and link.from != link.to)
@@ -189,4 +190,16 @@ spec fn Cleaned.is_within(self, readings: [F64?]) -> Bool {
 
 spec fn Cleaned.is_justified(self, readings: [F64?], noise: F64, options: Options) -> Bool {
   every part in @parts { part.is_justified(readings, noise, options) }
+}
+
+spec fn Cleaned.has_independent_parts(
+  self,
+  readings: [F64?],
+  links: [Link],
+  noise: F64,
+  options: Options,
+) -> Bool {
+  every part in @parts {
+    part.is_cleaned_alone(@values, readings, linking.joining(links), noise, options)
+  }
 }

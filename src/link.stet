@@ -8,6 +8,11 @@ import ./partition { max_nodes }
 // values costs.
 pub data Link { from: Int, to: Int, weight: F64 = 1.0 }
 
+// The links that can affect a score.
+pub spec fn joining(links: [Link]) -> [Link] {
+  links.filter(link => link.weight > 0.0 and link.from != link.to)
+}
+
 // Links each cell of a grid to the next one along each axis, with a weight of 1. The first axis
 // runs fastest, so in `grid([width, height])` the cell at (x, y) is node `y * width + x`.
 pub fn grid(sizes: [Size]) -> List<Link> fails InputError {

@@ -34,6 +34,51 @@ pub spec fn is_within_readings(value: F64?, nodes: [Size], readings: [F64?]) -> 
   }
 }
 
+// All that a part's answer may depend on: its own readings, and its own links in its own numbering.
+
+pub spec fn own_items(nodes: [Size], items: [F64?]) -> [F64?] {
+  nodes.map(node => items.get(node) else none)
+}
+
+pub spec fn own_edges(nodes: [Size], links: [Link]) -> [Edge] {
+  links.filter(link => nodes.any(node => node == link.from)).map(link => {
+    Edge {
+      from: position_in(nodes, link.from),
+      to: position_in(nodes, link.to),
+      weight: link.weight,
+    }
+  })
+}
+
+spec fn position_in(nodes: [Size], node: Int) -> u32 {
+  u32.wrap(nodes.find_where(other => other == node) else 0)
+}
+
+// The part's report and values are what `fit_part` makes of those alone.
+pub spec fn Part.is_cleaned_alone(
+  self,
+  values: [F64?],
+  readings: [F64?],
+  links: [Link],
+  noise: F64,
+  options: Options,
+) -> Bool {
+  own = own_items(@nodes, readings)
+  edges = own_edges(@nodes, links)
+  fit_part(own, edges, noise, options) returns _
+    and @holds(fit_part(own, edges, noise, options), values)
+}
+
+spec fn Part.holds(self, fit: Fit?, values: [F64?]) -> Bool {
+  identical(@report, fit?.report) and every at, node in @nodes {
+    match fit {
+      some(found) =>
+        at < found.values.size and identical(values.get(node) else none, some(found.values[at]))
+      none => (values.get(node) else none) is none
+    }
+  }
+}
+
 pub data CleanedParts { values: List<F64?>, part_of: List<Size>, parts: List<Part> }
 
 // The input has to be valid, and each link has to join two different nodes with a positive weight.
@@ -43,6 +88,10 @@ pub fn clean_each(readings: [F64?], links: [Link], noise: F64, options: Options)
   claim every link in links { result.part_of[link.from] == result.part_of[link.to] }
   claim has_connected_groups(result.part_of, links)
   claim every part in result.parts { part.is_justified(readings, noise, options) }
+  claim every part in result.parts {
+    part.is_cleaned_alone(result.values, readings, links, noise, options)
+  }
+
   claim every node, value in result.values {
     is_within_readings(value, result.parts[result.part_of[node]].nodes, readings)
   }
@@ -54,6 +103,18 @@ pub fn clean_each(readings: [F64?], links: [Link], noise: F64, options: Options)
     fit_part(partition.groups[part].map(node => readings[node]), edges[part], noise, options)
   })
 
+  prove every nodes in partition.groups {
+    identical(nodes.map(node => readings[node]), own_items(nodes, readings))
+  }
+
+  prove every part, nodes in partition.groups {
+    fit_part(own_items(nodes, readings), own_edges(nodes, links), noise, options) returns _
+      and identical(
+        fits[part],
+        fit_part(own_items(nodes, readings), own_edges(nodes, links), noise, options),
+      )
+  }
+
   values = List.filled_by(readings.size, node => {
     fits[partition.group_of[node]].map(fit => fit.values[positions[node]])
   })
@@ -62,6 +123,7 @@ pub fn clean_each(readings: [F64?], links: [Link], noise: F64, options: Options)
     Part { nodes: partition.groups[part], report: fits[part]?.report }
   })
 
+  prove every at, part in parts { part.holds(fits[at], values) }
   CleanedParts { values, part_of: partition.group_of, parts }
 }
 
@@ -71,17 +133,59 @@ fn fit_part(take readings: List<F64?>, edges: [Edge], noise: F64, options: Optio
 
 // Each node's number within its own part.
 fn positions_in_groups(partition: Partition) -> List<u32> {
+  claim result.size == partition.group_of.size
+  claim every node, group in partition.group_of {
+    partition.groups[group].get(result[node]) == some(node)
+  }
+
+  claim every node, group in partition.group_of {
+    result[node] == position_in(partition.groups[group], node)
+  }
+
   var positions = List<u32>.filled(partition.group_of.size, 0)
-  for nodes in partition.groups {
-    for position, node in nodes { positions[node] = u32(position) }
+  for group, nodes in partition.groups {
+    invariant positions.size == partition.group_of.size
+    invariant every node, own in partition.group_of {
+      if own < group { partition.groups[own].get(positions[node]) == some(node) }
+    }
+
+    for position, node in nodes {
+      invariant positions.size == partition.group_of.size
+      invariant every other, own in partition.group_of {
+        if own < group { partition.groups[own].get(positions[other]) == some(other) }
+      }
+
+      invariant every at in 0..position { positions[nodes[at]] == at }
+
+      positions[node] = u32(position)
+    }
   }
 
   positions
 }
 
 fn edges_by_group(partition: Partition, positions: [u32], links: [Link]) -> List<List<Edge>> {
+  proved require positions.size == partition.group_of.size
+  proved require every node, group in partition.group_of {
+    positions[node] == position_in(partition.groups[group], node)
+  }
+
+  proved require every link in links {
+    0 <= link.from < positions.size
+      and 0 <= link.to < positions.size
+      and partition.group_of[link.from] == partition.group_of[link.to]
+  }
+
+  claim result.size == partition.groups.size
+  claim every group, nodes in partition.groups { identical(result[group], own_edges(nodes, links)) }
+
   var edges = List.filled(partition.groups.size, List<Edge>())
-  for link in links {
+  for at, link in links {
+    invariant edges.size == partition.groups.size
+    invariant every group, nodes in partition.groups {
+      identical(edges[group], own_edges(nodes, links[..at]))
+    }
+
     edge = Edge { from: positions[link.from], to: positions[link.to], weight: link.weight }
     edges[partition.group_of[link.from]].push(edge)
   }

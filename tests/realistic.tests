@@ -143,3 +143,32 @@ test "nothing changes if links are split or turned around, or idle ones are adde
     + [Link { from: 5, to: 5 }, Link { from: 0, to: 300, weight: 0.0 }]
   expect denoise.clean(picture, respelled, 1.0) == denoise.clean(picture, links, 1.0)
 }
+
+// Three graphs take turns at the node numbers: a picture, a signal that's far brighter, and a strip
+// that's large enough for batches. With few iterations, the signal converges and the picture
+// doesn't.
+test "large parts get just what they would alone, whether or not the others converge" {
+  options = Options { max_iterations: each(100_000, 100) }
+  graphs = [
+    (noisy_picture(0.3), denoise.grid([side, side])),
+    (noisy_step(3000).map(value => value.map(level => level + 1e6)), denoise.grid([3000])),
+    (noisy_step(9000), denoise.grid([30, 300])),
+  ]
+
+  var values = List<F64?>.filled(3 * 9000, none), links = List<Link>()
+  for turn, (own_values, own_links) in graphs {
+    for node, value in own_values { values[3 * node + turn] = value }
+    links += own_links.map(link => Link { from: 3 * link.from + turn, to: 3 * link.to + turn })
+  }
+
+  // These join nothing.
+  links += [Link { from: 0, to: 1, weight: 0.0 }, Link { from: 1, to: 2, weight: 0.0 }]
+  together = denoise.clean_best_effort(values, links, 1.0, options)
+  expect together.parts[1].report?.outcome == :matched_noise
+  expect together.parts[0].report?.is_converged() == (options.max_iterations > 100)
+  for turn, (own_values, own_links) in graphs {
+    alone = denoise.clean_best_effort(own_values, own_links, 1.0, options)
+    expect together.parts[turn].nodes.map(node => together.values[node]) == alone.values
+    expect together.parts[turn].report == alone.parts[0].report
+  }
+}
