@@ -67,6 +67,7 @@ pub fn clean(values: [F64?], links: [Link], noise: F64, options: Options = Optio
       and result.has_true_regions(links)
       and result.is_within(values)
       and result.is_justified(values, noise, options)
+      and result.is_scored(values, links)
   }
 
   claim if succeeds {
@@ -104,6 +105,7 @@ pub fn clean_best_effort(
   claim if succeeds { result.has_true_regions(links) }
   claim if succeeds { result.is_within(values) }
   claim if succeeds { result.is_justified(values, noise, options) }
+  claim if succeeds { result.is_scored(values, links) }
   claim if succeeds { result.has_independent_parts(values, links, noise, options) }
 
   input.validate(values, links, noise, options)
@@ -190,6 +192,10 @@ spec fn Cleaned.is_within(self, readings: [F64?]) -> Bool {
 
 spec fn Cleaned.is_justified(self, readings: [F64?], noise: F64, options: Options) -> Bool {
   every part in @parts { part.is_justified(readings, noise, options) }
+}
+
+spec fn Cleaned.is_scored(self, readings: [F64?], links: [Link]) -> Bool {
+  every part in @parts { part.is_scored(@values, readings, linking.joining(links)) }
 }
 
 spec fn Cleaned.has_independent_parts(

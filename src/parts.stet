@@ -79,6 +79,24 @@ spec fn Part.holds(self, fit: Fit?, values: [F64?]) -> Bool {
   }
 }
 
+// The report's numbers are those of the part's values, against its own readings and links.
+pub spec fn Part.is_scored(self, values: [F64?], readings: [F64?], links: [Link]) -> Bool {
+  @report is none or any fit: Fit {
+    @holds(some(fit), values)
+      and is_scored_on(fit, own_items(@nodes, readings), own_edges(@nodes, links))
+  }
+}
+
+spec fn is_scored_on(fit: Fit, readings: [F64?], edges: [Edge]) -> Bool {
+  opaque
+
+  any problem: Problem {
+    identical(problem.readings, readings)
+      and repeats.are_sums_of(problem.edges, edges)
+      and fit.is_scored(problem)
+  }
+}
+
 pub data CleanedParts { values: List<F64?>, part_of: List<Size>, parts: List<Part> }
 
 // The input has to be valid, and each link has to join two different nodes with a positive weight.
@@ -92,6 +110,7 @@ pub fn clean_each(readings: [F64?], links: [Link], noise: F64, options: Options)
     part.is_cleaned_alone(result.values, readings, links, noise, options)
   }
 
+  claim every part in result.parts { part.is_scored(result.values, readings, links) }
   claim every node, value in result.values {
     is_within_readings(value, result.parts[result.part_of[node]].nodes, readings)
   }
@@ -115,7 +134,23 @@ pub fn clean_each(readings: [F64?], links: [Link], noise: F64, options: Options)
       )
   }
 
-  values = List.filled_by(readings.size, node => {
+  assemble(partition, positions, fits)
+}
+
+// Puts each part's values back at its own nodes.
+fn assemble(partition: Partition, positions: [u32], fits: [Fit?]) -> CleanedParts {
+  proved require positions.size == partition.group_of.size and fits.size == partition.groups.size
+  proved require every nodes in partition.groups {
+    every at, node in nodes { positions[node] == at }
+  }
+
+  claim result.values.size == positions.size and result.part_of == partition.group_of
+  claim result.parts.size == fits.size
+  claim every at, part in result.parts {
+    part.nodes == partition.groups[at] and part.holds(fits[at], result.values)
+  }
+
+  values = List.filled_by(positions.size, node => {
     fits[partition.group_of[node]].map(fit => fit.values[positions[node]])
   })
 
@@ -123,19 +158,20 @@ pub fn clean_each(readings: [F64?], links: [Link], noise: F64, options: Options)
     Part { nodes: partition.groups[part], report: fits[part]?.report }
   })
 
-  prove every at, part in parts { part.holds(fits[at], values) }
   CleanedParts { values, part_of: partition.group_of, parts }
 }
 
 fn fit_part(take readings: List<F64?>, edges: [Edge], noise: F64, options: Options) -> Fit? {
+  claim if result is some(fit) { is_scored_on(fit, old readings, edges) }
+
   tuning.fit(try Problem(readings, repeats.merged(edges)), noise, options)
 }
 
 // Each node's number within its own part.
 fn positions_in_groups(partition: Partition) -> List<u32> {
   claim result.size == partition.group_of.size
-  claim every node, group in partition.group_of {
-    partition.groups[group].get(result[node]) == some(node)
+  claim every nodes in partition.groups {
+    every at, node in nodes { result[node] == at }
   }
 
   claim every node, group in partition.group_of {

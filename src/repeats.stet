@@ -6,18 +6,7 @@ import ./problem { Edge }
 // Returns one edge for each pair of nodes, in the order in which the pairs first appear. Each runs
 // from its lower node to its higher, so the direction that a link was given in changes nothing.
 pub fn merged(edges: [Edge]) -> List<Edge> {
-  claim every edge in edges {
-    any sum in result { joins_same_nodes(edge, sum) }
-  }
-
-  claim every at, sum in result {
-    every earlier in result[..at] { not joins_same_nodes(earlier, sum) }
-  }
-
-  claim every sum in result {
-    repeats = edges.filter(edge => joins_same_nodes(edge, sum))
-    repeats.size > 0 and identical(sum.weight, repeats.sum(edge => edge.weight))
-  }
+  claim are_sums_of(result, edges)
 
   var weights = Map<(u32, u32), F64>()
   for at, edge in edges {
@@ -34,6 +23,20 @@ pub fn merged(edges: [Edge]) -> List<Edge> {
 }
 
 fn ends_of(edge: Edge) -> (u32, u32) { (min(edge.from, edge.to), max(edge.from, edge.to)) }
+
+// There's one sum for each pair of nodes that the edges join, and it has their total weight.
+pub spec fn are_sums_of(sums: [Edge], edges: [Edge]) -> Bool {
+  (every edge in edges {
+    any sum in sums { joins_same_nodes(edge, sum) }
+  })
+    and (every at, sum in sums {
+      every earlier in sums[..at] { not joins_same_nodes(earlier, sum) }
+    })
+    and every sum in sums {
+      repeats = edges.filter(edge => joins_same_nodes(edge, sum))
+      repeats.size > 0 and identical(sum.weight, repeats.sum(edge => edge.weight))
+    }
+}
 
 spec fn joins_same_nodes(a: Edge, b: Edge) -> Bool {
   (a.from == b.from and a.to == b.to) or (a.from == b.to and a.to == b.from)
