@@ -122,9 +122,19 @@ fn Regions.absorb_unobserved(edit self, problem: Problem) {
   }
 
   while not neighbors.is_empty() {
+    decreases neighbors.size
+
+    spec before = neighbors
+
     // A region that has grown waits for the next pass, so that a pass reads each list just once.
     var grown = Set<Size>()
-    for region in neighbors.keys() {
+    for at, region in neighbors.keys() {
+      invariant if at == 0 {
+        grown.is_empty() and identical(neighbors, before)
+      } else {
+        neighbors.size < before.size
+      }
+
       if grown.has(region) { continue }
       var around = neighbors.swap_remove(region) else continue
       for edit other in around { other = @sets.find(other) }

@@ -7,21 +7,40 @@ pub const max_edges = 1 << 31
 
 // An end is twice its edge's index, plus 1 if it's the edge's `to`.
 pub type Incidence { starts: List<Size>, ends: List<u32> }
+  claim every at in 1..@starts.size { @starts[at - 1] <= @starts[at] <= @ends.size }
+  claim every end in @ends { end < @ends.size }
+
+pub spec fn Incidence.has_counts(self, node_count: Int, edge_count: Int) -> Bool {
+  @starts.size == node_count + 1 and @ends.size == 2 * edge_count
+}
 
 pub fn Incidence.new(problem: Problem) -> Incidence {
   require problem.edges.size <= max_edges
 
+  claim result.has_counts(problem.readings.size, problem.edges.size)
+
   var starts = List<Size>.filled(problem.node_count() + 1, 0)
-  for edge in problem.edges {
+  for at, edge in problem.edges {
+    invariant starts.sum() == 2 * at
+
     starts[Int(edge.from) + 1] += 1
     starts[Int(edge.to) + 1] += 1
   }
 
-  for node in 0..problem.node_count() { starts[node + 1] += starts[node] }
+  for node in 0..problem.node_count() {
+    invariant starts[node..].sum() == 2 * problem.edges.size
+    invariant every at in 1..node + 1 { starts[at - 1] <= starts[at] <= 2 * problem.edges.size }
+
+    starts[node + 1] += starts[node]
+  }
 
   var next = copy starts, ends = List<u32>.filled(2 * problem.edges.size, 0)
   for at, edge in problem.edges {
+    invariant every end in ends { end < ends.size }
+
     for side, node in [edge.from, edge.to] {
+      invariant every end in ends { end < ends.size }
+
       ends[next[node]] = u32(2 * at + side)
       next[node] += 1
     }
@@ -49,7 +68,15 @@ pub fn Incidence.nearest_readings(self, problem: Problem) -> List<F64> {
   }
 
   while queue.pop_front() is some(node) {
+    decreases filled.count(reading => reading is none) + queue.size
+    invariant every waiting in queue { filled.get(waiting) is some(some(_)) }
+
+    spec left = filled.count(reading => reading is none) + queue.size
     for end in @ends_at(node) {
+      invariant filled[node] is not none
+      invariant every waiting in queue { filled.get(waiting) is some(some(_)) }
+      invariant filled.count(reading => reading is none) + queue.size == left
+
       neighbor = problem.edges[end >> 1].other_end(node)
       if filled[neighbor] is none {
         filled[neighbor] = filled[node]

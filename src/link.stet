@@ -17,6 +17,7 @@ pub spec fn joining(links: [Link]) -> [Link] {
 // runs fastest, so in `grid([width, height])` the cell at (x, y) is node `y * width + x`.
 pub fn grid(sizes: [Size]) -> List<Link> fails InputError {
   claim never panics
+  claim terminates
 
   if sizes.has(0) { return [] }
   Shape { strides, cell_count, .. } = shape_of(sizes) else fail InputError.too_large

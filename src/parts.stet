@@ -162,6 +162,7 @@ fn assemble(partition: Partition, positions: [u32], fits: [Fit?]) -> CleanedPart
 }
 
 fn fit_part(take readings: List<F64?>, edges: [Edge], noise: F64, options: Options) -> Fit? {
+  claim terminates
   claim if result is some(fit) { is_scored_on(fit, old readings, edges) }
 
   tuning.fit(try Problem(readings, repeats.merged(edges)), noise, options)

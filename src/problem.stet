@@ -30,6 +30,7 @@ pub type Problem {
   pub readonly high: F64,
 }
   claim @observed_count == @readings.count(reading => reading is not none)
+  claim every edge in @edges { edge.from < @readings.size and edge.to < @readings.size }
   claim @low <= @high and @readings.has(some(@low)) and @readings.has(some(@high))
   claim every reading in @readings {
     if reading is some(value) { @low <= value <= @high }
@@ -40,6 +41,8 @@ pub fn Problem.new(take readings: List<F64?>, take edges: List<Edge>) -> Problem
   require every reading in readings {
     if reading is some(value) { value.is_finite() }
   }
+
+  require every edge in edges { edge.from < readings.size and edge.to < readings.size }
 
   claim (result is none) == every reading in (old readings) { reading is none }
   claim if result is some(problem) { identical(problem.readings, old readings) }

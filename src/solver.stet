@@ -23,6 +23,7 @@ pub type Solver {
   balance: F64 = 1.0,
   steps_taken: Size = 0,
 }
+  claim @incidence.has_counts(@shifts.size, @flows.size)
 
 pub fn Solver.new(problem: Problem) -> Solver {
   incidence = Incidence(problem)
@@ -43,7 +44,7 @@ pub fn round_size(steps_so_far: Size) -> Size { max(10, steps_so_far / 10) }
 
 // Runs one round. Afterward, the flows are within their capacities.
 pub fn Solver.run_round(edit self, problem: Problem, strength: F64, step_count: Size) {
-  require step_count > 0, @flows.size == problem.edges.size
+  require step_count > 0, @flows.size == problem.edges.size, @shifts.size == problem.node_count()
 
   claim are_within_capacities(@flows, problem.edges, strength)
 
@@ -86,6 +87,9 @@ inline fn Blend.apply(self, first: F64, before: F64, after: F64) -> F64 {
 
 // The primal update: each value gives way to its outflow, and is pulled toward its reading.
 fn Solver.update_shifts(edit self, round: Round, blend: Blend, edit reflected: [F64]) {
+  require round.shifts.size == @shifts.size, round.targets.size == @shifts.size
+  require reflected.size == @shifts.size
+
   (incidence, flows, balance) = (@incidence, @flows[..], @balance)
   edit shifts = @shifts[..]
   parallel.each_index(shifts.size.ceil_div(batch_size), batch => {
@@ -115,7 +119,8 @@ fn Solver.update_flows(
   blend: Blend,
   reflected: [F64],
 ) {
-  require @flows.size == edges.size
+  require @flows.size == edges.size, round.flows.size == edges.size, round.jumps.size == edges.size
+  proved require every edge in edges { edge.from < reflected.size and edge.to < reflected.size }
 
   claim @flows.size == edges.size
   claim if blend is :plain { are_within_capacities(@flows, edges, strength) }

@@ -29,6 +29,8 @@ pub fn Tree.new(problem: Problem) -> Tree? {
   for start in 0..problem.node_count() {
     var node = u32(start)
     while degrees[node] == 1 {
+      decreases degrees.count(degree => degree > 0)
+
       at = remaining[node]
       branches.push(Branch { node, edge: at })
       degrees[node] = 0
