@@ -9,7 +9,7 @@ pub module
 import ./src/input
 import ./src/link as linking
 import ./src/partition { Partition, cuts_no_link, has_connected_groups, lists_each_node_once }
-import ./src/parts { CleanedParts, clean_each, is_within_readings }
+import ./src/parts { CleanedParts, clean_each, is_within_readings, own_items }
 import ./src/parts
 import ./src/tuning
 
@@ -39,7 +39,14 @@ pub data Cleaned {
 }
 
 // The most by which other values could lower the total score, at the strengths that were chosen.
-pub fn Cleaned.gap(self) -> F64 { @parts.sum(part => part.report?.gap else 0.0) }
+pub fn Cleaned.gap(self) -> F64 {
+  claim identical(
+    result,
+    @parts.map(part => if part.report is some(report) { report.gap } else { 0.0 }).sum(),
+  )
+
+  @parts.sum(part => part.report?.gap else 0.0)
+}
 
 pub fn Cleaned.is_converged(self) -> Bool {
   claim result == every part in @parts {
@@ -106,6 +113,10 @@ pub fn clean_best_effort(
   claim if succeeds { result.is_within(values) }
   claim if succeeds { result.is_justified(values, noise, options) }
   claim if succeeds { result.is_scored(values, links) }
+  claim if succeeds and noise == 0.0 {
+    every node, value in values { value is none or result.values[node] == value }
+  }
+
   claim if succeeds { result.has_independent_parts(values, links, noise, options) }
 
   input.validate(values, links, noise, options)
@@ -186,7 +197,7 @@ spec fn Cleaned.is_within(self, readings: [F64?]) -> Bool {
   every node, value in @values {
     @part_of.get(node) is some(at)
       and @parts.get(at) is some(part)
-      and is_within_readings(value, part.nodes, readings)
+      and is_within_readings(value, own_items(part.nodes, readings))
   }
 }
 

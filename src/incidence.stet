@@ -1,6 +1,7 @@
 // The edges that meet at each node of a problem.
 
 import ./problem { Problem }
+import ./scoring { keeps_readings }
 
 // Each edge has two ends, and those are numbered in 32 bits.
 pub const max_edges = 1 << 31
@@ -62,6 +63,8 @@ pub inline fn Incidence.outflow(self, node: Size, flows: [F64]) -> F64 {
 
 // Returns the readings, with each unknown node given one that's the fewest links away.
 pub fn Incidence.nearest_readings(self, problem: Problem) -> List<F64> {
+  claim keeps_readings(result, problem.readings)
+
   var filled = copy problem.readings, queue = Deque<Size>()
   for node, reading in filled {
     if reading is not none { queue.push_back(node) }
@@ -70,9 +73,16 @@ pub fn Incidence.nearest_readings(self, problem: Problem) -> List<F64> {
   while queue.pop_front() is some(node) {
     decreases filled.count(reading => reading is none) + queue.size
     invariant every waiting in queue { filled.get(waiting) is some(some(_)) }
+    invariant filled.size == problem.readings.size and every at, reading in problem.readings {
+      reading is none or identical(filled[at], reading)
+    }
 
     spec left = filled.count(reading => reading is none) + queue.size
     for end in @ends_at(node) {
+      invariant filled.size == problem.readings.size and every at, reading in problem.readings {
+        reading is none or identical(filled[at], reading)
+      }
+
       invariant filled[node] is not none
       invariant every waiting in queue { filled.get(waiting) is some(some(_)) }
       invariant filled.count(reading => reading is none) + queue.size == left

@@ -81,14 +81,16 @@ fn number_groups(first_of: [Size]) -> Partition {
   Partition { group_of, groups }
 }
 
-// Each node is listed in its own group and in no other, just once, and no group is empty.
+// Each node is listed in its own group and in no other, just once, and no group is empty. The
+// groups are in the order of their first nodes.
 pub spec fn lists_each_node_once(group_of: [Size], groups: [List<Size>]) -> Bool {
   (every node, group in group_of { group < groups.size and groups[group].has(node) })
-    and every group, nodes in groups {
+    and (every group, nodes in groups {
       nodes.size > 0
         and (every node in nodes { node < group_of.size and group_of[node] == group })
         and every at in 1..nodes.size { nodes[at - 1] < nodes[at] }
-    }
+    })
+    and every group in 1..groups.size { groups[group - 1][0] < groups[group][0] }
 }
 
 // However the nodes are put on two sides, a group can't be split without cutting a link.

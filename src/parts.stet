@@ -17,7 +17,7 @@ pub data Part {
 
 // The report's outcome is borne out by its gap, for the number of nodes that the part has observed.
 pub spec fn Part.is_justified(self, readings: [F64?], noise: F64, options: Options) -> Bool {
-  own = @nodes.map(node => readings.get(node) else none)
+  own = own_items(@nodes, readings)
   match @report {
     some(report) => report.is_justified(own.count(reading => reading is not none), noise, options)
     none => every reading in own { reading is none }
@@ -25,8 +25,9 @@ pub spec fn Part.is_justified(self, readings: [F64?], noise: F64, options: Optio
 }
 
 // A node has a value just if its part has a reading, and then it's between two of those readings.
-pub spec fn is_within_readings(value: F64?, nodes: [Size], readings: [F64?]) -> Bool {
-  own = nodes.map(node => readings.get(node) else none)
+pub spec fn is_within_readings(value: F64?, own: [F64?]) -> Bool {
+  opaque
+
   match value {
     some(level) => (any reading in own { reading is some(low) and low <= level })
       and any reading in own { reading is some(high) and level <= high }
@@ -111,8 +112,12 @@ pub fn clean_each(readings: [F64?], links: [Link], noise: F64, options: Options)
   }
 
   claim every part in result.parts { part.is_scored(result.values, readings, links) }
+  claim if noise == 0.0 {
+    every node, reading in readings { reading is none or result.values[node] == reading }
+  }
+
   claim every node, value in result.values {
-    is_within_readings(value, result.parts[result.part_of[node]].nodes, readings)
+    is_within_readings(value, own_items(result.parts[result.part_of[node]].nodes, readings))
   }
 
   partition = Partition(readings.size, links)
@@ -134,6 +139,15 @@ pub fn clean_each(readings: [F64?], links: [Link], noise: F64, options: Options)
       )
   }
 
+  prove every part, nodes in partition.groups {
+    match fits[part] {
+      some(fit) => every value in fit.values {
+        is_within_readings(some(value), own_items(nodes, readings))
+      }
+      none => is_within_readings(none, own_items(nodes, readings))
+    }
+  }
+
   assemble(partition, positions, fits)
 }
 
@@ -150,6 +164,13 @@ fn assemble(partition: Partition, positions: [u32], fits: [Fit?]) -> CleanedPart
     part.nodes == partition.groups[at] and part.holds(fits[at], result.values)
   }
 
+  claim every node, value in result.values {
+    match fits[partition.group_of[node]] {
+      some(fit) => value is some(level) and any item in fit.values { identical(item, level) }
+      none => value is none
+    }
+  }
+
   values = List.filled_by(positions.size, node => {
     fits[partition.group_of[node]].map(fit => fit.values[positions[node]])
   })
@@ -164,6 +185,10 @@ fn assemble(partition: Partition, positions: [u32], fits: [Fit?]) -> CleanedPart
 fn fit_part(take readings: List<F64?>, edges: [Edge], noise: F64, options: Options) -> Fit? {
   claim terminates
   claim if result is some(fit) { is_scored_on(fit, old readings, edges) }
+  claim match result {
+    some(fit) => every value in fit.values { is_within_readings(some(value), old readings) }
+    none => is_within_readings(none, old readings)
+  }
 
   tuning.fit(try Problem(readings, repeats.merged(edges)), noise, options)
 }

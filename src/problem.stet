@@ -62,6 +62,7 @@ pub fn Problem.into_range(self, value: F64) -> F64 {
   require not value.is_nan()
 
   claim @low <= result <= @high
+  claim if @low <= value <= @high { result == value }
 
   value.clamp(@low, @high)
 }

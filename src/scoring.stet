@@ -40,6 +40,12 @@ pub spec fn is_within_capacity(flow: F64, edge: Edge, strength: F64) -> Bool {
   capacity < 0.0 or not flow.abs() > capacity
 }
 
+pub spec fn keeps_readings(values: [F64], readings: [F64?]) -> Bool {
+  values.size == readings.size and every node, reading in readings {
+    if reading is some(observed) { values[node] == observed }
+  }
+}
+
 // The sum of the squares of what was taken from the observed nodes.
 pub spec fn squared_changes(readings: [F64?], values: [F64]) -> F64 {
   if readings.size == 0 { return 0.0 }

@@ -5,7 +5,7 @@ import ./tree { Tree }
 import ./flatten { flatten }
 import ./incidence { Incidence }
 import ./problem { Problem, Scores }
-import ./scoring { are_flat_scores_of, are_scores_of, are_within_capacities }
+import ./scoring { are_flat_scores_of, are_scores_of, are_within_capacities, keeps_readings }
 import ./search { Search }
 import ./solver { Solver, round_size }
 
@@ -41,17 +41,24 @@ pub data Report {
   iterations: Int,
 }
 
-pub fn Report.dual_score(self) -> F64 { @primal_score - @gap }
+pub fn Report.dual_score(self) -> F64 {
+  claim identical(result, @primal_score - @gap)
+
+  @primal_score - @gap
+}
 
 pub fn Report.is_converged(self) -> Bool { @outcome != :out_of_iterations }
 
 // What a report's outcome promises about its other numbers.
 pub spec fn Report.is_justified(self, observed_count: Size, noise: F64, options: Options) -> Bool {
   is_gap_met = @gap <= options.tolerance * F64(observed_count) * noise * noise
-  match @outcome {
-    :matched_noise => is_gap_met and (@removed - noise).abs() <= options.noise_tolerance * noise
+  is_matched = (@removed - noise).abs() <= options.noise_tolerance * noise
+  0 <= @iterations <= options.max_iterations and match @outcome {
+    :matched_noise => is_gap_met and is_matched
     :flat => is_gap_met and @removed - noise <= options.noise_tolerance * noise
-    :out_of_iterations => true
+    // It doesn't give up early, or on an answer that's good enough.
+    :out_of_iterations =>
+      not (is_gap_met and is_matched) and (noise == 0.0 or @iterations == options.max_iterations)
   }
 }
 
@@ -75,7 +82,7 @@ pub fn fit(problem: Problem, noise: F64, options: Options) -> Fit {
   claim problem.is_in_range(result.values)
   claim result.is_scored(problem)
   claim result.report.is_justified(problem.observed_count, noise, options)
-  claim result.report.iterations <= options.max_iterations
+  claim if noise == 0.0 { keeps_readings(result.values, problem.readings) }
 
   goal = Goal { noise, options, observed_count: problem.observed_count }
   if noise == 0.0 { return untouched(problem, goal) }
@@ -92,10 +99,12 @@ pub fn fit(problem: Problem, noise: F64, options: Options) -> Fit {
 
 // With no noise the strength is 0, and the readings are the best values.
 fn untouched(problem: Problem, goal: Goal) -> Fit {
+  proved require goal.noise == 0.0, goal.options.max_iterations > 0
+
   claim problem.is_in_range(result.values)
   claim result.is_scored(problem)
   claim result.report.is_justified(goal.observed_count, goal.noise, goal.options)
-  claim result.report.iterations == 0
+  claim keeps_readings(result.values, problem.readings)
 
   values = Incidence(problem).nearest_readings(problem).map(value => problem.into_range(value))
   scores = problem.scores(0.0, values, List.filled(problem.edges.size, 0.0))
@@ -105,10 +114,11 @@ fn untouched(problem: Problem, goal: Goal) -> Fit {
 // Each strength starts from where the last left off, and is only solved until it's seen to be
 // wrong.
 fn tuned(problem: Problem, goal: Goal) -> Fit {
+  proved require goal.options.max_iterations > 0
+
   claim problem.is_in_range(result.values)
   claim result.is_scored(problem)
   claim result.report.is_justified(goal.observed_count, goal.noise, goal.options)
-  claim result.report.iterations <= goal.options.max_iterations
 
   max_iterations = goal.options.max_iterations
   as_tree = Tree(problem)
