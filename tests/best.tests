@@ -29,6 +29,7 @@ fn checked_report(model: Model, options: Options) -> Report {
   }
 
   expect report.removed.is_near((removed / count).sqrt(), 1e-9)
+  expect cleaned.regions.all(region => region.nodes.any(node => model.readings[node] is not none))
   if report.is_converged() { expect distance / count <= 2.0 * options.tolerance }
   report
 }
