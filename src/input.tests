@@ -22,9 +22,8 @@ test "a link needs two nodes that exist" {
 
 test "a weight or a noise can't be negative or out of range" {
   bad = each(-1.0, F64.nan(), F64.infinity(), 1.1e100)
-  expect validate(pair, [Link { from: 0, to: 1, weight: bad }], 1.0, Options {}) fails :bad_weight(
-    0
-  )
+  links = [Link { from: 0, to: 1 }, Link { from: 0, to: 1, weight: bad }]
+  expect validate(pair, links, 1.0, Options {}) fails :bad_weight(1)
   expect validate(pair, [], bad, Options {}) fails :bad_noise
   expect validate(pair, [], 1e-101, Options {}) fails :bad_noise
 }

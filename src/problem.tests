@@ -1,5 +1,5 @@
 import random
-import /tests/model { Halves, Level, Sample }
+import /tests/model { Halves, Level, Model, Sample }
 import /tests/problems
 
 expect Problem([none, none], []) is none
@@ -33,6 +33,26 @@ test "the gap is the primal score less the dual score, and bounds what could be 
   expect scores.primal.is_near(model.primal_score(strength, values), 1e-9)
   expect scores.gap.is_near(scores.primal - model.dual_score(flows), 1e-9)
   expect scores.primal - model.best_score(strength) <= scores.gap + 1e-9
+}
+
+// A gap is usually well above what could be gained, so comparing with the best answer wouldn't
+// notice if some of a large graph's nodes or links were left out of it.
+test "every node and link of a large graph counts toward the gap" {
+  node_count = 20_000
+  var rng = random.new(2), model = Model { readings: [-9.0, 9.0], links: [] }
+  var values: List<F64> = [0.0, 1.0], flows = List<F64>()
+  for node in 2..node_count {
+    model.readings.push(if rng.chance(0.3) { none } else { rng.normal() })
+    values.push(F64(rng.between(-9, 9)))
+    for other in [node - 1, rng.below(node)] {
+      weight = 0.5 + rng.float()
+      model.links.push((node, other, weight))
+      flows.push(2.0 * weight * rng.normal().clamp(-1.0, 1.0))
+    }
+  }
+
+  gap = problems.of_model(model).scores(2.0, values, flows).gap
+  expect gap.is_near(model.primal_score(2.0, values) - model.dual_score(flows), 1e-4)
 }
 
 test "a flat level's gap is what it loses against the mean" {

@@ -11,6 +11,12 @@ test "a step shrinks until what's removed is the noise" {
   expect values[2] == values[3] and values[2].is_near(9.0, 1e-5)
 }
 
+test "a real step isn't taken for rounding, even at a millionth of the noise" {
+  problem = problems.chain([-10.0, 0.0, 1e-6, 10.0])
+  values = fit(problem, 1.0, Options {}).values
+  expect (values[2] - values[1]).is_near(1e-6, 1e-12)
+}
+
 test "readings that vary no more than the noise become their mean" {
   Fit { values, report } = fit(problems.chain([1.0, none, 3.0]), each(1.0, 50.0), Options {})
   expect values == [2.0, 2.0, 2.0]
