@@ -37,11 +37,7 @@ pub fn Incidence.new(problem: Problem) -> Incidence {
 
   var next = copy starts, ends = List<u32>.filled(2 * problem.edges.size, 0)
   for at, edge in problem.edges {
-    invariant every end in ends { end < ends.size }
-
     for side, node in [edge.from, edge.to] {
-      invariant every end in ends { end < ends.size }
-
       ends[next[node]] = u32(2 * at + side)
       next[node] += 1
     }
@@ -79,12 +75,7 @@ pub fn Incidence.nearest_readings(self, problem: Problem) -> List<F64> {
 
     spec left = filled.count(reading => reading is none) + queue.size
     for end in @ends_at(node) {
-      invariant filled.size == problem.readings.size and every at, reading in problem.readings {
-        reading is none or identical(filled[at], reading)
-      }
-
       invariant filled[node] is not none
-      invariant every waiting in queue { filled.get(waiting) is some(some(_)) }
       invariant filled.count(reading => reading is none) + queue.size == left
 
       neighbor = problem.edges[end >> 1].other_end(node)

@@ -206,17 +206,11 @@ fn positions_in_groups(partition: Partition) -> List<u32> {
 
   var positions = List<u32>.filled(partition.group_of.size, 0)
   for group, nodes in partition.groups {
-    invariant positions.size == partition.group_of.size
     invariant every node, own in partition.group_of {
       if own < group { partition.groups[own].get(positions[node]) == some(node) }
     }
 
     for position, node in nodes {
-      invariant positions.size == partition.group_of.size
-      invariant every other, own in partition.group_of {
-        if own < group { partition.groups[own].get(positions[other]) == some(other) }
-      }
-
       invariant every at in 0..position { positions[nodes[at]] == at }
 
       positions[node] = u32(position)

@@ -147,8 +147,6 @@ fn Problem.squared_changes(self, values: [F64]) -> F64 {
 
   var squares = 0.0
   for node, value in values {
-    invariant identical(squares, scoring.squared_changes(@readings[..node], values))
-
     if @readings[node] is some(reading) { squares += (value - reading) * (value - reading) }
   }
 

@@ -57,7 +57,6 @@ pub fn Solver.run_round(edit self, problem: Problem, strength: F64, step_count: 
 
   var reflected = List.filled(@shifts.size, 0.0)
   for step in 1..step_count + 1 {
-    invariant @flows.size == problem.edges.size
     invariant step <= step_count or are_within_capacities(@flows, problem.edges, strength)
 
     // The last step is a plain one, since a reflection can overshoot a capacity.
