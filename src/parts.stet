@@ -190,7 +190,8 @@ fn fit_part(take readings: List<F64?>, edges: [Edge], noise: F64, options: Optio
     none => is_within_readings(none, old readings)
   }
 
-  tuning.fit(try Problem(readings, repeats.merged(edges)), noise, options)
+  sums = repeats.merged(edges, readings.size)
+  tuning.fit(try Problem(readings, sums), noise, options)
 }
 
 // Each node's number within its own part.

@@ -5,7 +5,50 @@ import ./problem { Edge }
 
 // Returns one edge for each pair of nodes, in the order in which the pairs first appear. Each runs
 // from its lower node to its higher, so the direction that a link was given in changes nothing.
-pub fn merged(edges: [Edge]) -> List<Edge> {
+pub fn merged(edges: [Edge], node_count: Size) -> List<Edge> {
+  require every edge in edges { edge.weight > 0.0 }
+
+  claim are_sums_of(result, edges)
+
+  if may_have_repeats(edges, node_count) { return added_up(edges) }
+
+  sums = edges.map(edge => {
+    (from, to) = ends_of(edge)
+    Edge { from, to, weight: edge.weight }
+  })
+
+  prove every edge in edges { identical(0.0 + edge.weight, edge.weight) } by {
+    adding_to_zero_is_exact(edge.weight)
+  }
+
+  prove every at, sum in sums {
+    identical(edges.filter(edge => joins_same_nodes(edge, sum)), [edges[at]])
+  }
+
+  sums
+}
+
+// There are none if each node meets its higher neighbors in order, as it does in a grid. This saves
+// hashing every edge, which would add a tenth to a large picture's time.
+fn may_have_repeats(edges: [Edge], node_count: Size) -> Bool {
+  claim result or has_no_repeats(edges)
+
+  var highest = List<u32>.filled(node_count, 0)
+  for at, edge in edges {
+    invariant has_no_repeats(edges[..at])
+    invariant every done in edges[..at] {
+      ends_of(done).0 < highest.size and ends_of(done).1 <= highest[ends_of(done).0]
+    }
+
+    (lower, higher) = ends_of(edge)
+    if higher <= highest[lower] { return true }
+    highest[lower] = higher
+  }
+
+  false
+}
+
+fn added_up(edges: [Edge]) -> List<Edge> {
   claim are_sums_of(result, edges)
 
   var weights = Map<(u32, u32), F64>()
@@ -29,15 +72,25 @@ pub spec fn are_sums_of(sums: [Edge], edges: [Edge]) -> Bool {
   (every edge in edges {
     any sum in sums { joins_same_nodes(edge, sum) }
   })
-    and (every at, sum in sums {
-      every earlier in sums[..at] { not joins_same_nodes(earlier, sum) }
-    })
+    and has_no_repeats(sums)
     and every sum in sums {
       repeats = edges.filter(edge => joins_same_nodes(edge, sum))
       repeats.size > 0 and identical(sum.weight, repeats.sum(edge => edge.weight))
     }
 }
 
+spec fn has_no_repeats(edges: [Edge]) -> Bool {
+  every at, edge in edges {
+    every earlier in edges[..at] { not joins_same_nodes(earlier, edge) }
+  }
+}
+
 spec fn joins_same_nodes(a: Edge, b: Edge) -> Bool {
   (a.from == b.from and a.to == b.to) or (a.from == b.to and a.to == b.from)
+}
+
+proof fn adding_to_zero_is_exact(weight: F64) {
+  require weight > 0.0
+
+  claim identical(0.0 + weight, weight)
 }
