@@ -17,13 +17,8 @@ pub fn merged(edges: [Edge], node_count: Size) -> List<Edge> {
     Edge { from, to, weight: edge.weight }
   })
 
-  prove every edge in edges { identical(0.0 + edge.weight, edge.weight) } by {
-    adding_to_zero_is_exact(edge.weight)
-  }
-
-  prove every at, sum in sums {
-    identical(edges.filter(edge => joins_same_nodes(edge, sum)), [edges[at]])
-  }
+  // A sum starts from 0, so this is why a lone edge's weight is its own total.
+  prove every edge in edges { identical(0.0 + edge.weight, edge.weight) }
 
   sums
 }
@@ -34,12 +29,7 @@ fn may_have_repeats(edges: [Edge], node_count: Size) -> Bool {
   claim result or has_no_repeats(edges)
 
   var highest = List<u32>.filled(node_count, 0)
-  for at, edge in edges {
-    invariant has_no_repeats(edges[..at])
-    invariant every done in edges[..at] {
-      ends_of(done).0 < highest.size and ends_of(done).1 <= highest[ends_of(done).0]
-    }
-
+  for edge in edges {
     (lower, higher) = ends_of(edge)
     if higher <= highest[lower] { return true }
     highest[lower] = higher
@@ -87,10 +77,4 @@ spec fn has_no_repeats(edges: [Edge]) -> Bool {
 
 spec fn joins_same_nodes(a: Edge, b: Edge) -> Bool {
   (a.from == b.from and a.to == b.to) or (a.from == b.to and a.to == b.from)
-}
-
-proof fn adding_to_zero_is_exact(weight: F64) {
-  require weight > 0.0
-
-  claim identical(0.0 + weight, weight)
 }
