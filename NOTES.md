@@ -16,6 +16,7 @@
 
 ## Other rules
 - Links have no direction. Repeated links add up, and give just the answer of one link with their total weight. A link of weight 0 or from a node to itself joins nothing.
+- The order of the links can change an answer, though not what its report promises.
 - A jump is charged link by link, so on a grid a diagonal border costs more than a straight one.
 - A NaN is refused, and isn't taken to mean unknown.
 - Where unknown nodes have several equally good values, they take a neighboring region's, so each region that has a value has an observed node.

@@ -54,17 +54,30 @@ Values can be up to ±1e100, weights from 0 to 1e100, and the noise 0 or from 1e
 
 On four cores, a picture of 1000 × 1000 takes about 2 s and 330 MB, and one of 3000 × 3000 takes 17 s. Unknown nodes and very wide regions take longer: the smaller picture takes 11 s with 30% unknown, and 23 s with the noise overestimated by 10%.
 
+A part that has a cycle needs about as many iterations as its widest region is across, or several times that, since a flow moves one link in each. A part with no cycle, such as a signal, takes a shortcut, and a repeated link doesn't count as a cycle. So take a signal with five levels and a noise estimate that's 5% high. It needs about 100 iterations, even with 100,000 values. Closed into a ring, or with one more link that skips a node, it needs 11,000 to 17,000 for 10,000 values, and for 100,000 values it fails with `NotConverged` at the default limit. A strip that's two nodes wide does the same.
+
 ## What's proved
-These hold for every call of `clean` or `clean_best_effort` that returns.
+These hold for every call of `clean` or `clean_best_effort` that returns. They assume the claims of Stet's own libraries, and that parallel work gives a plain loop's result.
 - Every node is in exactly one region and has that region's value. A region is connected, and linked nodes with the same value share a region.
-- The parts are exactly the sets of nodes that links of positive weight connect.
+- The parts are exactly the sets of nodes that links of positive weight connect. Parts and regions are in the order of their first nodes.
 - Each cleaned value lies between two values that were observed in its own part. A node is left unknown just if its part has none.
-- A part is reported as converged only if its reported gap meets the tolerance, and as matching the noise only if its reported `removed` does. `clean` returns only converged parts.
+- A part's values and report depend only on its own readings and links, the noise and the options. In any other graph, a part with the same readings and links in the same order gets the same ones, to the last bit ([proved.stet](proved.stet)).
+- A report's `removed` is the root mean square of what was taken from its part's readings, and its `primal_score` is the score above, for the returned values at the reported strength, with repeated links added up. Both are as floats work them out ([src/scoring.stet](src/scoring.stet)).
+- A report's `gap` is what the package's formula gives for the returned values, at the reported strength, against flows of which none exceeds `strength × weight`. A `:flat` part's flows have no limit, so it has a simpler formula. `gap()` is the sum of the parts' gaps. The proof stops there: it's only tested that those formulas are right, and that a strength is never negative or NaN.
+- A part is reported as converged only if that gap meets the tolerance, and as matching the noise only if `removed` does too. A `:flat` part has one value and an infinite strength, and no more than the noise was removed from it, within `noise_tolerance`.
+- No part takes more than `max_iterations`. If the noise isn't 0, a part is `:out_of_iterations` only when it has used them all and still misses a tolerance.
+- With a noise of 0, no observed value is changed.
+- `clean` returns what `clean_best_effort` would if every part converged, and otherwise fails with that answer's gap.
 - Input is refused just if it's outside the limits above, a link names a missing node, a tolerance isn't between 0 and 1, or `max_iterations` is below 1.
 
+It's also proved that cleaning a part can't loop forever, and that `grid` always ends and never panics, as long as memory lasts. A grid at the limit needs about 50 GB.
+
 ## What's only tested
-- That the reported scores, `gap` and `removed` are right, and that the gap is a true bound. They're compared with an exact brute-force solver on small graphs. The gap is computed in ordinary floats, so it's a bound up to rounding.
-- That a part's answer is exactly what it would be with the other parts taken away.
-- That it converges, on small random graphs, long signals, and pictures of up to a million nodes.
-- That it doesn't panic or hang, even on extreme numbers. Indexes, and that no cleaned value is NaN, are checked at run time.
-- That `grid` makes the right links.
+- That the gap's formula is the primal score less the dual score, and so a true bound. It's compared with a plain version on graphs of up to 20,000 nodes. The gap is computed in ordinary floats, so it's a bound up to rounding.
+- That answers are within their gap of the best, whether they converged or were cut off. They're compared with a brute-force solver on five nodes, and with one that uses minimum cuts on random graphs, signals of 2,000 values and pictures of up to 18,000 nodes.
+- That it converges, on small random graphs, long signals, and pictures of up to a million nodes. It doesn't on every input, as the ring above shows.
+- That a `:flat` part's value is its mean, and which values unknown nodes take.
+- That a link's direction changes nothing, and that repeats give the same answer as one link of their total weight.
+- That `clean` and `clean_best_effort` don't panic, even on extreme numbers. Most indexes, and that no cleaned value is NaN, are checked at run time.
+- That `grid` makes the right links, and refuses just the grids that are too large.
+- The default options, and which `InputError` is given.
