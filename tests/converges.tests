@@ -18,3 +18,29 @@ test "a smooth ramp takes the shortcut for trees, even if its links are shuffled
   rng.shuffle(edit links)
   _ = iterations_needed(ramp, links, 1.0, Options { max_iterations: 150 })
 }
+
+// The same graph, with its nodes renumbered and its links in another order.
+fn shuffled(edit rng: random.Rng, values: [F64?], links: [Link]) -> (List<F64?>, List<Link>) {
+  var numbers = List.filled_by(values.size, node => node)
+  var moved = List.filled(values.size, values[0])
+  rng.shuffle(edit numbers)
+  for node, value in values { moved[numbers[node]] = value }
+  var renumbered =
+    links.map(link => Link { ..link, from: numbers[link.from], to: numbers[link.to] })
+  rng.shuffle(edit renumbered)
+  (moved, renumbered)
+}
+
+test "a signal takes about as many iterations, however its nodes and links are listed" (seed: u32) {
+  set_time_limit(120s)
+  var rng = random.new(seed)
+  (phase, turn, bend) = (6.0 * rng.float(), 1.0 + 3.0 * rng.float(), 1.0 + rng.float())
+  signal = List.filled_by(20_000, node => {
+    some(20.0 * (phase + turn * (F64(node) / 20_000.0).pow(bend)).sin())
+  })
+
+  links = denoise.grid([signal.size])
+  usual = iterations_needed(signal, links, 1.0, Options {})
+  (moved, renumbered) = shuffled(edit rng, signal, links)
+  _ = iterations_needed(moved, renumbered, 1.0, Options { max_iterations: usual + 30 })
+}
