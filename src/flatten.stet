@@ -10,6 +10,7 @@ import ./problem { Problem }
 // Merging two regions can call for another merge. A few passes settle a good estimate, and a poor
 // one isn't worth more.
 const merge_passes = 64
+const passes_before_sorting = 16
 
 // Each region's level and count are kept at its root node.
 type Regions { sets: UnionFind, levels: List<F64>, observed_counts: List<Int> }
@@ -84,7 +85,13 @@ fn Regions.new(
 }
 
 fn Regions.settle(edit self, edit borders: List<Border>, resolution: F64) {
-  for _ in 0..merge_passes {
+  for pass in 0..merge_passes {
+    // A run of merges follows a slope. If the links weren't listed in that order, a pass would
+    // take only a step or two along it.
+    if pass == passes_before_sorting {
+      borders.sort_by(border => @levels[@sets.find(border.upper)])
+    }
+
     border_count = borders.size
     @merge_uphill(edit borders, resolution)
     if borders.size == border_count { return }
