@@ -44,3 +44,42 @@ test "a signal takes about as many iterations, however its nodes and links are l
   (moved, renumbered) = shuffled(edit rng, signal, links)
   _ = iterations_needed(moved, renumbered, 1.0, Options { max_iterations: usual + 30 })
 }
+
+// Five wide levels, under noise of 1.
+fn noisy_levels(edit rng: random.Rng, node_count: Size) -> List<F64?> {
+  var values = List<F64?>()
+  for node in 0..node_count { values.push(F64(5 * node / node_count * 5) + rng.normal()) }
+  values
+}
+
+const few_thousand = Options { max_iterations: 4000 }
+
+test "a long ring, a signal with a chord and a narrow strip converge" {
+  var rng = random.new(3)
+  line = denoise.grid([10_000])
+  links = each(line + [Link { from: 0, to: 9999 }], line + [Link { from: 0, to: 2 }], denoise.grid([
+    2, 5000,
+  ]))
+
+  _ = iterations_needed(noisy_levels(edit rng, 10_000), links, 1.05, few_thousand)
+}
+
+test "a border finds the weakest link in a long run of unknown nodes" {
+  var values = List<F64?>.filled(20_000, none), links = denoise.grid([20_000]), rng = random.new(1)
+  (values[0], values[19_999]) = (0.0, 10.0)
+  for edit link in links { link.weight = 1.0 + rng.float() }
+  links[15_000].weight = 0.5
+  cleaned = denoise.clean(values, links, 1.0, few_thousand)
+  expect cleaned.regions.map(region => region.nodes.size) == [15_001, 4999]
+}
+
+test "one wild reading doesn't hold up a picture that has unknown nodes" {
+  var rng = random.new(2)
+  var picture = noisy_levels(edit rng, 60 * 60)
+  for edit pixel in picture {
+    if rng.chance(0.3) { pixel = none }
+  }
+
+  picture[1830] = 1e9
+  _ = iterations_needed(picture, denoise.grid([60, 60]), 1.0, few_thousand)
+}
