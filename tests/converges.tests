@@ -83,3 +83,29 @@ test "one wild reading doesn't hold up a picture that has unknown nodes" {
   picture[1830] = 1e9
   _ = iterations_needed(picture, denoise.grid([60, 60]), 1.0, few_thousand)
 }
+
+test "a graph converges whatever its shape, its weights, its gaps and its range" (seed: u32) {
+  set_time_limit(120s)
+  var rng = random.new(seed)
+  (node_count, width) = (3600, [1, 1, 2, 3, 60][rng.below(5)])
+  var links = denoise.grid([width, node_count / width])
+  for _ in 0..rng.below(4) {
+    links.push(Link { from: rng.below(node_count), to: rng.below(node_count) })
+  }
+
+  spread = F64(rng.below(3))
+  for edit link in links { link.weight = (spread * rng.normal()).exp() }
+
+  // The first and the last nodes stay known, so there's more here than noise.
+  var values = noisy_levels(edit rng, node_count)
+  unknown_share = [0.0, 0.3, 0.9, 1.0][rng.below(4)]
+  for node in 1..node_count - 1 {
+    if rng.chance(unknown_share) { values[node] = none }
+  }
+
+  if rng.chance(0.3) {
+    values[rng.between(1, node_count - 2)] = (10.0).pow(8.0 * rng.float())
+  }
+
+  _ = iterations_needed(values, links, 0.9 + 0.3 * rng.float(), Options { max_iterations: 6000 })
+}
