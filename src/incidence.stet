@@ -46,14 +46,19 @@ pub fn Incidence.new(problem: Problem) -> Incidence {
   Incidence { starts, ends }
 }
 
-inline fn Incidence.ends_at(self, node: Size) -> [u32] { @ends[@starts[node]..@starts[node + 1]] }
+pub inline fn Incidence.ends_at(self, node: Size) -> [u32] {
+  @ends[@starts[node]..@starts[node + 1]]
+}
 
 pub inline fn Incidence.degree(self, node: Size) -> Int { @starts[node + 1] - @starts[node] }
+
+// The sign of a flow that leaves a node by this end.
+pub inline fn outward(end: u32) -> F64 { [1.0, -1.0][end & 1] }
 
 // What flows out of the node, less what flows in.
 pub inline fn Incidence.outflow(self, node: Size, flows: [F64]) -> F64 {
   var total = 0.0
-  for end in @ends_at(node) { total += flows[end >> 1] * [1.0, -1.0][end & 1] }
+  for end in @ends_at(node) { total += flows[end >> 1] * outward(end) }
   total
 }
 

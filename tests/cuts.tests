@@ -1,5 +1,6 @@
 // Finds the best values by minimum cuts, for graphs that are too large to try every ranking. It
-// calls nothing in the package, and has no step in common with its solver.
+// calls nothing in the package. src/cutting.stet splits groups in the same way, but this finds each
+// cut with the graph library, and is itself checked against trying every ranking.
 //
 // The nodes whose best values are above any given level are one side of a minimum cut. So a group
 // is cut at the level that it would have if it were flat, and then each side is cut in turn.

@@ -1,0 +1,169 @@
+// Finishes the solver's work at one strength exactly, by minimum cuts.
+//
+// The solver's steps move flow one link at a time, and only approach the best flows. That's too
+// slow across a long region, or where a wide range of readings magnifies the last of the error.
+//
+// Here a group of nodes is given the level that it would have if it were flat. That leaves some
+// nodes with a surplus and others short, and flow is swept between them. If the rest can't get
+// through, the full edges in its way are a border in the best answer, and each side becomes a group
+// of its own. This is only a proposal: the gap judges it afterward.
+
+import ./incidence { Incidence, outward }
+import ./problem { Problem }
+import ./scoring { are_within_capacities }
+
+pub type Cutter {
+  strength: F64,
+  flows: List<F64>,
+  // Each node has the level of its group.
+  pub readonly levels: List<F64>,
+  // What a node's level takes from its reading, less what its flows carry off.
+  surpluses: List<F64>,
+  // How many edges with room lie between each node and the nearest that can take what's swept.
+  distances: List<Int>,
+  // The groups that may not be flat.
+  pending: List<Group> = [],
+}
+
+// Sweeps take turns to move surpluses (a sign of 1) and shortfalls (-1). Either kind alone would
+// pile up at the first node that it met, and then advance by one node in each sweep.
+data Group { nodes: List<u32>, sign: F64 = 1.0 }
+
+// The distances of a node that has no way through, and of one that isn't in the group being swept.
+const unreached = 1 << 40
+const outside = unreached + 1
+
+// Any flows within their capacities will do, but better ones leave less work.
+pub fn Cutter.new(problem: Problem, incidence: Incidence, strength: F64, flows: [F64]) -> Cutter {
+  node_count = problem.node_count()
+  var cutter = Cutter {
+    strength,
+    flows,
+    levels: List.filled(node_count, problem.low),
+    surpluses: List.filled(node_count, 0.0),
+    distances: List.filled(node_count, outside),
+  }
+
+  cutter.add_group(problem, incidence, List.filled_by(node_count, node => u32(node)))
+  cutter
+}
+
+pub fn Cutter.is_finished(self) -> Bool { @pending.is_empty() }
+
+// The flows so far, without what rounding may have added beyond their capacities.
+pub fn Cutter.flows_within(self, problem: Problem, strength: F64) -> List<F64> {
+  claim are_within_capacities(result, problem.edges, strength)
+
+  List.filled_by(problem.edges.size, at => {
+    capacity = problem.edges[at].capacity(strength)
+    @flows[at].clamp(-capacity, capacity)
+  })
+}
+
+// Works until it's finished, or has done as much as this many sweeps of the whole problem.
+pub fn Cutter.advance(edit self, problem: Problem, incidence: Incidence, sweep_count: Size) {
+  var allowance = i128(sweep_count) * problem.edges.size * 2
+  while allowance > 0 and @pending.pop() is some(group) {
+    decreases allowance
+
+    allowance -= Size(group.nodes.sum(node => incidence.degree(node))) + 1
+    reached = @measure_distances(problem, incidence, group)
+    has_moved = @sweep(problem, incidence, reached, group.sign)
+    rest = if has_moved { [] } else { group.nodes.filter(node => @distances[node] == unreached) }
+    for node in group.nodes { @distances[node] = outside }
+    if has_moved {
+      @pending.push(Group { nodes: group.nodes, sign: -group.sign })
+    } else if not reached.is_empty() and not rest.is_empty() {
+      @add_group(problem, incidence, reached)
+      @add_group(problem, incidence, rest)
+    }
+  }
+}
+
+// Gives the nodes the level at which their surpluses add up to 0. If none was observed, any level
+// between their neighbors' is as good, so they keep the one that they had.
+fn Cutter.add_group(edit self, problem: Problem, incidence: Incidence, take nodes: List<u32>) {
+  // Sums are taken from one of the readings, so that a large level doesn't round them off.
+  observed = nodes.filter_map(node => problem.readings[node])
+  origin = observed.first() else return
+  for node in nodes {
+    above = problem.readings[node].map(reading => reading - origin) else 0.0
+    @surpluses[node] = above - incidence.outflow(node, @flows)
+  }
+
+  rise = nodes.sum(node => @surpluses[node]) / F64(observed.size)
+  for node in nodes {
+    @levels[node] = origin + rise
+    if problem.readings[node] is not none { @surpluses[node] -= rise }
+  }
+
+  if nodes.size > 1 { @pending.push(Group { nodes }) }
+}
+
+// Returns the nodes that have a way through, nearest first.
+fn Cutter.measure_distances(
+  edit self,
+  problem: Problem,
+  incidence: Incidence,
+  group: Group,
+) -> List<u32> {
+  for node in group.nodes {
+    @distances[node] = if group.sign * @surpluses[node] < 0.0 { 0 } else { unreached }
+  }
+
+  var reached = group.nodes.filter(node => @distances[node] == 0)
+  for at in 0..group.nodes.size {
+    node = reached.get(at) else break
+    for end in incidence.ends_at(node) {
+      neighbor = problem.edges[end >> 1].other_end(node)
+      if @distances[neighbor] == unreached and @room(problem, end, -group.sign) > 0.0 {
+        @distances[neighbor] = @distances[node] + 1
+        reached.push(neighbor)
+      }
+    }
+  }
+
+  reached
+}
+
+// Each node hands what it has to nearer ones. The furthest go first, so that one sweep can carry
+// flow any distance. Returns whether any flow moved.
+fn Cutter.sweep(
+  edit self,
+  problem: Problem,
+  incidence: Incidence,
+  reached: [u32],
+  sign: F64,
+) -> Bool {
+  var has_moved = false
+  for node in reverse reached {
+    for end in incidence.ends_at(node) {
+      load = sign * @surpluses[node]
+      if not load > 0.0 { break }
+      edge = problem.edges[end >> 1]
+      neighbor = edge.other_end(node)
+      room = @room(problem, end, sign)
+      if not (room > 0.0 and @distances[neighbor] < @distances[node]) { continue }
+
+      // An edge is filled exactly, since that's how a border is told from the inside of a region.
+      direction = sign * outward(end)
+      edit flow = @flows[end >> 1]
+      flow = if load < room {
+        flow + direction * load
+      } else {
+        direction * edge.capacity(@strength)
+      }
+
+      @surpluses[node] -= sign * min(load, room)
+      @surpluses[neighbor] += sign * min(load, room)
+      has_moved = true
+    }
+  }
+
+  has_moved
+}
+
+// How much more can flow out by this end of an edge, or in by it if the sign is -1.
+inline fn Cutter.room(self, problem: Problem, end: u32, sign: F64) -> F64 {
+  problem.edges[end >> 1].capacity(@strength) - sign * outward(end) * @flows[end >> 1]
+}
