@@ -15,7 +15,7 @@ const batch_size = 8192
 // A node's value is its base plus its shift, and steps only change the shift. Otherwise a large
 // value would round off the last small steps, which an unknown node needs to close its gap.
 pub type Solver {
-  incidence: Incidence,
+  pub readonly incidence: Incidence,
   bases: List<F64>,
   shifts: List<F64>,
   pub readonly flows: List<F64>,

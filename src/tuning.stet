@@ -2,6 +2,7 @@
 
 import math
 import ./tree { Tree }
+import ./cutting { Cutter }
 import ./flatten { flatten }
 import ./incidence { Incidence }
 import ./problem { Problem, Scores }
@@ -111,6 +112,13 @@ fn untouched(problem: Problem, goal: Goal) -> Fit {
   Fit { values, report: report_of(goal.outcome(scores), 0.0, scores, 0) }
 }
 
+// A tree usually converges in about 100 iterations, and a picture in a few for each node along its
+// side, which is sooner than they would by cuts. A part that takes longer gets a Cutter, which does
+// at most one sweep for each further iteration.
+fn iterations_before_cuts(node_count: Size, is_tree: Bool) -> Int {
+  if is_tree { 200 } else { 1000 + 4 * node_count.isqrt() }
+}
+
 // Each strength starts from where the last left off, and is only solved until it's seen to be
 // wrong.
 fn tuned(problem: Problem, goal: Goal) -> Fit {
@@ -122,8 +130,9 @@ fn tuned(problem: Problem, goal: Goal) -> Fit {
 
   max_iterations = goal.options.max_iterations
   as_tree = Tree(problem)
+  cuts_begin = iterations_before_cuts(problem.node_count(), as_tree is not none)
   var solver = Solver(problem), search = Search(first_strength(problem, goal.noise))
-  var iterations = 0
+  var cutter: Cutter? = none, iterations = 0
   loop {
     decreases max_iterations - iterations
 
@@ -132,29 +141,51 @@ fn tuned(problem: Problem, goal: Goal) -> Fit {
     solver.run_round(problem, strength, step_count)
     iterations += step_count
 
-    var answer = flat_answer(problem, strength, solver, goal.noise)
+    var answer = flat_answer(problem, strength, solver.estimate(), solver.flows, goal.noise)
     if as_tree is some(tree) { answer.refine(problem, tree, strength, goal.noise) }
+    if cutter is none and iterations >= cuts_begin {
+      cutter = Cutter(problem, solver.incidence, strength, solver.flows)
+    }
+
+    if edit cutter is some(cuts) {
+      cuts.advance(problem, solver.incidence, step_count)
+      if cuts.is_finished() {
+        flows = cuts.flows_within(problem, strength)
+        exact = flat_answer(problem, strength, cuts.levels, flows, goal.noise)
+        if exact.scores.gap < answer.scores.gap { answer = exact }
+      }
+    }
+
     Answer { values, scores } = take answer
     outcome = goal.outcome(scores)
     if outcome == :matched_noise or iterations == max_iterations {
       return Fit { values, report: report_of(outcome, strength, scores, iterations) }
     }
 
-    if goal.rules_out_strength(scores) { search.reject(scores.removed / goal.noise) }
+    if goal.rules_out_strength(scores) {
+      search.reject(scores.removed / goal.noise)
+      cutter = none
+    }
   }
 }
 
 // Values, and their scores against the best flows that were found for them.
 data Answer { values: List<F64>, scores: Scores }
 
-fn flat_answer(problem: Problem, strength: F64, solver: Solver, noise: F64) -> Answer {
-  proved require are_within_capacities(solver.flows, problem.edges, strength)
+fn flat_answer(
+  problem: Problem,
+  strength: F64,
+  estimate: [F64],
+  flows: [F64],
+  noise: F64,
+) -> Answer {
+  proved require are_within_capacities(flows, problem.edges, strength)
 
   claim problem.is_in_range(result.values)
   claim are_scores_of(result.scores, problem, strength, result.values)
 
-  values = flatten(problem, strength, solver.estimate(), solver.flows, resolution * noise)
-  Answer { scores: problem.scores(strength, values, solver.flows), values }
+  values = flatten(problem, strength, estimate, flows, resolution * noise)
+  Answer { scores: problem.scores(strength, values, flows), values }
 }
 
 // Sweeps usually stop gaining after a few. If they go on, the next round takes over.

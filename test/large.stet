@@ -42,16 +42,29 @@ fn stripes(node_count: Size, width: Size) -> List<F64> {
   List.filled_by(node_count, node => F64(node / width % 2 * 5))
 }
 
-// Wide levels and an overestimate of the noise make regions that only the shortcut for trees can
-// cross in time. Listing a link twice mustn't lose it.
-fn try_repeated_link() {
+// With an overestimate of the noise, these make regions that the solver's steps can't cross in
+// time.
+fn wide_levels() -> List<F64?> {
   var rng = random.new(3), values = List<F64?>()
   for node in 0..100_000 { values.push(F64(node / 20_000 * 5) + rng.normal()) }
+  values
+}
 
+// Listing a link twice mustn't lose the shortcut for trees.
+fn try_repeated_link() {
+  values = wide_levels()
   var links = denoise.grid([values.size])
   links.push(links[0])
   cleaned = denoise.clean(values, links, 1.05, denoise.Options { max_iterations: 200 })
   Console.print("a signal of 100,000 with a repeated link: {cleaned.regions.size} regions")
+}
+
+// A ring has no such shortcut, so it has to be finished by cuts.
+fn try_ring() {
+  values = wide_levels()
+  links = denoise.grid([values.size]) + [Link { from: 0, to: values.size - 1 }]
+  cleaned = denoise.clean(values, links, 1.05, denoise.Options { max_iterations: 4000 })
+  Console.print("a ring of 100,000: {cleaned.regions.size} regions")
 }
 
 fn main() {
@@ -69,4 +82,5 @@ fn main() {
   chains = denoise.grid([200_000]).filter(link => link.to % 20 != 0)
   try_out("10,000 parts of 20", stripes(200_000, 10), chains, 0.0, 0.8)
   try_repeated_link()
+  try_ring()
 }

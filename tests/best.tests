@@ -62,6 +62,16 @@ test "a long signal, which takes the shortcut for trees, is within its gap of th
   expect checked_report(picture(2000, 1, each(0.0, 0.3)), Options {}).outcome == :matched_noise
 }
 
+// The readings are scaled down, so that the noise is overestimated and the regions are long.
+test "a ring and a strip, which are finished by cuts, are within their gaps of the best" {
+  var model = picture(3000, 1, each(0.0, 0.3))
+  skip = each(2999, 2)
+  for node in skip..3000 { model.links.push((node - skip, node, 1.0)) }
+  for edit reading in model.readings { reading = reading.map(value => 0.8 * value) }
+  report = checked_report(model, Options { max_iterations: 2000 })
+  expect report.outcome == :matched_noise and report.iterations > 1200 and report.gap < 1e-6
+}
+
 // The solver works in batches of 8192. The weights differ, so that no batch can stand in for
 // another.
 test "a picture that's split into batches is within its gap of the best" {
