@@ -72,3 +72,9 @@ test "a tolerance near the limit of an F64 can be met" {
   options = Options { ..exact, tolerance: 1e-14 }
   expect fit(problems.of_model(sample.connected_model()), 0.5, options).report.is_converged()
 }
+
+test "a strength that misses by less than the gap can show is still given up" {
+  options = Options { noise_tolerance: 1e-10 }
+  report = fit(problems.chain([5.0, 8.0, 6.0, 8.0]), 1.0, options).report
+  expect report.outcome == :matched_noise
+}
