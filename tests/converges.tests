@@ -109,3 +109,17 @@ test "a graph converges whatever its shape, its weights, its gaps and its range"
 
   _ = iterations_needed(values, links, 0.9 + 0.3 * rng.float(), Options { max_iterations: 6000 })
 }
+
+test "a small graph meets any noise_tolerance that floats can" (seed: u32) {
+  var rng = random.new(seed), values: List<F64?> = [0.0, 9.0], links = denoise.grid([2])
+  for node in 2..30 {
+    values.push(if rng.chance(0.6) { none } else { rng.normal() + 4.0 * F64(rng.below(3)) })
+    links.push(Link { from: node, to: rng.below(node), weight: rng.normal().exp() })
+    if rng.chance(0.5) { links.push(Link { from: node, to: rng.below(node) }) }
+  }
+
+  noise = (10.0).pow(-3.0 * rng.float())
+  for noise_tolerance in [1e-4, 1e-8, 1e-9, 1e-10] {
+    _ = iterations_needed(values, links, noise, Options { noise_tolerance })
+  }
+}
