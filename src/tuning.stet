@@ -162,7 +162,7 @@ fn tuned(problem: Problem, goal: Goal) -> Fit {
       return Fit { values, report: report_of(outcome, strength, scores, iterations) }
     }
 
-    if goal.rules_out_strength(scores) {
+    if goal.rules_out_strength(scores, is_exact: cutter?.is_finished() else false) {
       search.reject(scores.removed / goal.noise)
       cutter = none
     }
@@ -237,8 +237,8 @@ fn Goal.outcome(self, scores: Scores) -> Outcome {
 
 // Whether the scores miss the noise, on a side that the best values at this strength are on too.
 // The misfit curves upward, so the gap limits how far those can be from the values that were
-// scored.
-fn Goal.rules_out_strength(self, scores: Scores) -> Bool {
+// scored. An exact answer's gap is only rounding, which more steps won't remove, so it's ignored.
+fn Goal.rules_out_strength(self, scores: Scores, is_exact: Bool) -> Bool {
   miss = (scores.removed - @noise).abs()
-  miss > @slack() and miss > (2.0 * scores.gap / F64(@observed_count)).sqrt()
+  miss > @slack() and (is_exact or miss > (2.0 * scores.gap / F64(@observed_count)).sqrt())
 }
