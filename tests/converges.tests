@@ -123,3 +123,9 @@ test "a small graph meets any noise_tolerance that floats can" (seed: u32) {
     _ = iterations_needed(values, links, noise, Options { noise_tolerance })
   }
 }
+
+test "a signal converges if each link is a tenth as heavy as the last" {
+  values = List.filled_by(100, node => some(F64(node % 2 * 10)))
+  links = denoise.grid([100]).map(link => Link { ..link, weight: (0.1).powi(link.from) })
+  _ = iterations_needed(values, links, 4.9, Options {})
+}
