@@ -16,6 +16,10 @@ pub type Search {
   // The longest move to make before there's a bracket. It doubles whenever it's used, since links
   // whose weights are far apart leave long stretches in which the strength changes nothing.
   reach: F64 = 0.5,
+  // A smooth curve takes only a few secants. Weights of many sizes make a staircase, which they'd
+  // climb a step at a time. So once these run out, each move doubles the reach or halves the
+  // bracket, until that's narrow.
+  secants_left: Size = 16,
 }
 
 // The logarithms of the least and the greatest strengths that an F64 holds with room to spare.
@@ -46,14 +50,18 @@ pub fn Search.reject(edit self, ratio: F64) {
 // Goes as far along a secant's move as it can be trusted.
 fn Search.next_position(edit self, move: F64) -> F64 {
   width = @too_strong - @too_weak
+  is_trusted = @secants_left > 0 or width < 1.0
+  if @secants_left > 0 { @secants_left -= 1 }
+
   if width.is_finite() {
-    if not @too_weak < @position + move < @too_strong { return @too_weak + width / 2.0 }
+    is_inside = @too_weak < @position + move < @too_strong
+    if not (is_trusted and is_inside) { return @too_weak + width / 2.0 }
 
     // Moves that land near an end could creep along without closing the bracket.
     return (@position + move).clamp(@too_weak + width / 10.0, @too_strong - width / 10.0)
   }
 
-  if move.abs() <= @reach { return @position + move }
+  if is_trusted and move.abs() <= @reach { return @position + move }
   position = @position + @reach.copysign(move)
   @reach *= 2.0
   position
