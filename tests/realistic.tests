@@ -95,7 +95,10 @@ test "the most extreme numbers give values in range, and a gap that's a number" 
     picks.map(pick => pick.map(((at, is_negated)) => extremes[at] * [1.0, -1.0][Int(is_negated)]))
   links = pairs.map(((from, to, at)) => Link { from, to, weight: extremes[at] })
   noise = if noise_pick == 0 { 0.0 } else { extremes[noise_pick] }
-  cleaned = denoise.clean_best_effort(values, links, noise, Options { max_iterations: 500 })
+
+  // The greater limit is enough for a part with a cycle to get as far as the cuts.
+  options = Options { max_iterations: each(500, 1500) }
+  cleaned = denoise.clean_best_effort(values, links, noise, options)
   expect cleaned.gap() >= 0.0
   for part in cleaned.parts {
     observed = part.nodes.filter_map(node => values[node])
