@@ -27,7 +27,7 @@ It minimizes this score, by paired primal and dual updates:
 
     Σ observed nodes (cleaned − observed)² / 2  +  strength × Σ links weight × |jump across the link|
 
-Each connected *part* of the graph gets its own strength, which is tuned until the root mean square of what was removed equals the noise. If the estimate is too low some noise stays, and if it's too high real contrast is lost, so it's safer to err low.
+Each connected *part* of the graph gets its own strength, which is tuned until the root mean square of what was removed equals the noise. If the estimate is too low some noise stays, and if it's too high real contrast is lost, so it's safer to err low. A feature that's tiny beside its part can be lost even if the estimate is right: on an even picture of 300 × 300, a spot of 3 × 3 that stands 10 times the noise above it is removed, while an estimate 5% lower keeps it.
 
 | Call | What it does |
 |-|-|
@@ -54,7 +54,7 @@ Values can be up to ±1e100, weights from 0 to 1e100, and the noise 0 or from 1e
 
 On four cores, a picture of 1000 × 1000 takes about 2 s and 330 MB, and one of 3000 × 3000 takes 17 s. Unknown nodes and very wide regions take longer: the smaller picture takes 11 s with 30% unknown, and 23 s with the noise overestimated by 10%.
 
-A part that has a cycle needs about as many iterations as its widest region is across, or several times that, since a flow moves one link in each. A part with no cycle, such as a signal, takes a shortcut, and a repeated link doesn't count as a cycle. So take a signal with five levels and a noise estimate that's 5% high. It needs about 100 iterations, even with 100,000 values. Closed into a ring, or with one more link that skips a node, it needs 11,000 to 17,000 for 10,000 values, and for 100,000 values it fails with `NotConverged` at the default limit. A strip that's two nodes wide does the same.
+An update moves flow only one link, so wide regions take many. A part with no cycle, such as a signal, takes a shortcut and usually needs about 100, and a repeated link doesn't count as a cycle. A part that's still going after `1000 + 4 × √nodes` updates, or 200 if it has no cycle, is finished exactly by minimum cuts. So a ring or a narrow strip of 100,000 values needs about 3,000 updates and a second or two. A `max_iterations` that's lower than that start leaves the cuts out.
 
 ## What's proved
 These hold for every call of `clean` or `clean_best_effort` that returns. They assume the claims of Stet's own libraries, and that parallel work gives a plain loop's result.
@@ -74,8 +74,8 @@ It's also proved that cleaning a part can't loop forever, and that `grid` always
 
 ## What's only tested
 - That the gap's formula is the primal score less the dual score, and so a true bound. It's compared with a plain version on graphs of up to 20,000 nodes. The gap is computed in ordinary floats, so it's a bound up to rounding.
-- That answers are within their gap of the best, whether they converged or were cut off. They're compared with a brute-force solver on five nodes, and with one that uses minimum cuts on random graphs, signals of 2,000 values and pictures of up to 18,000 nodes.
-- That it converges, on small random graphs, long signals, and pictures of up to a million nodes. It doesn't on every input, as the ring above shows.
+- That answers are within their gap of the best, whether they converged or were cut off. They're compared with a brute-force solver on five nodes, and with a separate one that uses minimum cuts on random graphs, signals, rings and strips of up to 3,000 values, and pictures of up to 18,000 nodes.
+- That it converges, on random graphs, long signals, rings and strips, weights of very different sizes, and pictures of up to a million nodes. It doesn't where floats are too coarse, as when a part has unknown nodes and a reading that's 1e12 times the noise from the rest. So mark a missing reading as `none`, and not with a huge number.
 - That a `:flat` part's value is its mean, and which values unknown nodes take.
 - That a link's direction changes nothing, and that repeats give the same answer as one link of their total weight.
 - That `clean` and `clean_best_effort` don't panic, even on extreme numbers. Most indexes, and that no cleaned value is NaN, are checked at run time.
