@@ -161,3 +161,18 @@ test "what floats can't reach ends as out of iterations" {
   options = Options { tolerance, max_iterations: 2000 }
   expect clean(values.map(value => some(value)), links, noise, options) fails NotConverged { .. }
 }
+
+test "with no noise, an unknown node doesn't take its value from across a weak link" {
+  links = [Link { from: 0, to: 1, weight: 1e-9 }, Link { from: 1, to: 2 }]
+  cleaned = clean([0.0, none, 9.0], links, 0.0)
+  expect cleaned.values == [0.0, 9.0, 9.0]
+  expect cleaned.parts[0].report?.outcome == :matched_noise
+}
+
+test "with no noise, the lengths along a path add up, and a repeat shortens its link" {
+  var links = grid([4])
+  links[2].weight = 0.4
+  expect clean([0.0, none, none, 9.0], links, 0.0).values == [0.0, 0.0, 0.0, 9.0]
+  links.push(Link { from: 3, to: 2, weight: 0.4 })
+  expect clean([0.0, none, none, 9.0], links, 0.0).values == [0.0, 0.0, 9.0, 9.0]
+}
