@@ -6,7 +6,6 @@
 - **What is the tolerance a fraction of?** It's a fraction of the noise's energy, `observed nodes × noise²`, and not of the score. One large jump can make the score huge, and a fraction of that would let a poor answer pass.
 - **May a small, bright feature be lost?** Matching the noise by size lets that happen, since a spot of a few nodes adds less to a large part's variation than chance does (README.md has an example). The alternative is to also refuse a strength that removes far more than the noise from any one place, which would keep such spots and leave more noise.
 - **May something other than the paired updates finish a part?** SPEC.md names only those, but alone they don't converge in any useful time on a long ring or strip. So they come first, a slow part is finished by minimum cuts, and the same gap judges either answer.
-- **With a noise of 0, should weights decide an unknown node?** They don't: it takes the reading that's the fewest links away, however weak those links are. With any noise above 0 the border falls on the weakest links, so the two can differ completely. The alternative costs a full solve.
 - **Should a part stop early once floats can't do better?** It uses all of `max_iterations`, which on a large picture takes minutes, and then says that it ran out. The alternative is a fourth `Outcome`, which callers would have to handle.
 
 ## Rules that must always hold
@@ -25,7 +24,6 @@
 - A NaN is refused, and isn't taken to mean unknown.
 - Where unknown nodes have several equally good values, they take a neighboring region's, so each region that has a value has an observed node.
 - A part with nothing observed is one region with no value, has no report, and counts as converged.
-- With a noise of 0, observed values are returned unchanged, and an unknown node takes the one that's the fewest links away.
 - A `:flat` part's strength is infinite.
 - A tolerance or a noise that's finer than the floats can resolve, or links so weak that no finite strength removes enough, ends as out of iterations. So can a part with unknown nodes whose readings span more than about 1e10 times the noise.
 - Regions and parts are numbered in the order of their first nodes.

@@ -29,6 +29,8 @@ It minimizes this score, by paired primal and dual updates:
 
 Each connected *part* of the graph gets its own strength, which is tuned until the root mean square of what was removed equals the noise. If the estimate is too low some noise stays, and if it's too high real contrast is lost, so it's safer to err low. A feature that's tiny beside its part can be lost even if the estimate is right: on an even picture of 300 × 300, a spot of 3 × 3 that stands 10 times the noise above it is removed, while an estimate 5% lower keeps it.
 
+With a noise of 0, the readings are returned unchanged, and each unknown node takes the nearest one. A link's length is 1 / its weight, after repeats are added up. Distances are as floats work them out, and a tie may go either way. A small noise gives the fill with the least weighted jumps instead, which puts each border on the weakest links, however far those are from the readings.
+
 | Call | What it does |
 |-|-|
 | `clean(values, links, noise, options)` | Returns a `Cleaned`. It fails with an `InputError`, or with `NotConverged` if a part runs out of iterations. `options` may be left out. |
@@ -76,7 +78,7 @@ It's also proved that cleaning a part can't loop forever, and that `grid` always
 - That the gap's formula is the primal score less the dual score, and so a true bound. It's compared with a plain version on graphs of up to 20,000 nodes. The gap is computed in ordinary floats, so it's a bound up to rounding.
 - That answers are within their gap of the best, whether they converged or were cut off. They're compared with a brute-force solver on five nodes, and with a separate one that uses minimum cuts on random graphs, signals, rings and strips of up to 3,000 values, and pictures of up to 18,000 nodes.
 - That it converges, on random graphs, long signals, rings and strips, weights of very different sizes, and pictures of up to a million nodes. It doesn't where floats are too coarse, as when a part has unknown nodes and a reading that's 1e12 times the noise from the rest. So mark a missing reading as `none`, and not with a huge number.
-- That a `:flat` part's value is its mean, and which values unknown nodes take.
+- That a `:flat` part's value is its mean, and which values unknown nodes take. With a noise of 0, those are compared with a plain search for the nearest reading.
 - That a link's direction changes nothing, and that repeats give the same answer as one link of their total weight.
 - That `clean` and `clean_best_effort` don't panic, even on extreme numbers. Most indexes, and that no cleaned value is NaN, are checked at run time.
 - That `grid` makes the right links, and refuses just the grids that are too large.

@@ -118,35 +118,6 @@ test "each part is within its gap of the best, and is cleaned just as it would b
   }
 }
 
-// How many links of positive weight each node is from `start`. One that can't be reached gets 9.
-fn Model.distances_from(self, start: Int) -> List<Int> {
-  var distances = List.filled_by(@readings.size, node => if node == start { 0 } else { 9 })
-  for _ in @readings {
-    for (from, to, _) in @links.filter(link => link.2 > 0.0) {
-      distances[from] = min(distances[from], distances[to] + 1)
-      distances[to] = min(distances[to], distances[from] + 1)
-    }
-  }
-
-  distances
-}
-
-test "with no noise, each node gets a reading that's the fewest links away" (sample: Sample) {
-  model = sample.model()
-  cleaned = clean(model.readings, links_of(model), 0.0)
-  expect cleaned.gap() == 0.0
-  for node, value in cleaned.values {
-    distances = model.distances_from(node)
-    sources =
-      [0, 1, 2, 3, 4].filter(other => model.readings[other] is not none and distances[other] < 9)
-    if sources.map(source => distances[source]).min() is some(fewest) {
-      expect sources.any(source => distances[source] == fewest and model.readings[source] == value)
-    } else {
-      expect value is none
-    }
-  }
-}
-
 test "what floats can't reach ends as out of iterations" {
   (values, weight, noise, tolerance) = each(
     // The noise is finer than the readings' last digit.

@@ -62,8 +62,62 @@ pub inline fn Incidence.outflow(self, node: Size, flows: [F64]) -> F64 {
   total
 }
 
-// Returns the readings, with each unknown node given one that's the fewest links away.
+// A reading that has reached a node, and the length of the path that it took.
+data Arrival { distance: F64, node: u32, reading: F64 }
+
+fn is_nearer(a: Arrival, b: Arrival) -> Bool { a.distance < b.distance }
+
+// Returns the readings, with each unknown node given the nearest. An edge's length is 1 / its
+// weight, which can be infinite. A node gets its reading from a neighbor, so even a tie can't leave
+// it cut off from the node where that was observed.
 pub fn Incidence.nearest_readings(self, problem: Problem) -> List<F64> {
+  claim keeps_readings(result, problem.readings)
+
+  if problem.edges.all(edge => edge.weight == problem.edges[0].weight) {
+    return @readings_by_fewest_links(problem)
+  }
+
+  var filled = copy problem.readings, arrivals = Heap<Arrival>()
+  for node, observed in problem.readings {
+    reading = observed else continue
+    @pass_on(problem, Arrival { distance: 0.0, node: u32(node), reading }, filled, edit arrivals)
+  }
+
+  while arrivals.pop(is_nearer) is some(arrival) {
+    decreases (filled.count(reading => reading is none), arrivals.size)
+    invariant filled.size == problem.readings.size and every at, reading in problem.readings {
+      reading is none or identical(filled[at], reading)
+    }
+
+    if filled[arrival.node] is none {
+      filled[arrival.node] = arrival.reading
+      @pass_on(problem, arrival, filled, edit arrivals)
+    }
+  }
+
+  filled.map(reading => reading else panic("a problem is connected"))
+}
+
+// Sends a reading on to each neighbor that has none yet.
+fn Incidence.pass_on(
+  self,
+  problem: Problem,
+  arrival: Arrival,
+  filled: [F64?],
+  edit arrivals: Heap<Arrival>,
+) {
+  for end in @ends_at(arrival.node) {
+    edge = problem.edges[end >> 1]
+    node = edge.other_end(arrival.node)
+    if filled[node] is none {
+      distance = arrival.distance + 1.0 / edge.weight
+      arrivals.push(Arrival { distance, node, reading: arrival.reading }, is_nearer)
+    }
+  }
+}
+
+// Like `nearest_readings`, but it counts links and ignores their weights, which is faster.
+pub fn Incidence.readings_by_fewest_links(self, problem: Problem) -> List<F64> {
   claim keeps_readings(result, problem.readings)
 
   var filled = copy problem.readings, queue = Deque<Size>()

@@ -6,7 +6,8 @@ test "a flow leaves one end of its edge and enters the other" {
   expect [0, 1, 2].map(node => incidence.degree(node)) == [1, 2, 1]
 }
 
-test "an unknown node starts from the nearest reading" {
+test "an unknown node starts from the reading that's the fewest links away" {
   problem = problems.chain([none, 1.0, none, none, none, none, 7.0])
-  expect Incidence(problem).nearest_readings(problem) == [1.0, 1.0, 1.0, 1.0, 7.0, 7.0, 7.0]
+  filled = Incidence(problem).readings_by_fewest_links(problem)
+  expect filled == [1.0, 1.0, 1.0, 1.0, 7.0, 7.0, 7.0]
 }

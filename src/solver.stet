@@ -28,7 +28,7 @@ pub type Solver {
 pub fn Solver.new(problem: Problem) -> Solver {
   incidence = Incidence(problem)
   Solver {
-    bases: incidence.nearest_readings(problem),
+    bases: incidence.readings_by_fewest_links(problem),
     shifts: List.filled(problem.node_count(), 0.0),
     flows: List.filled(problem.edges.size, 0.0),
     incidence,
