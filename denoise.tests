@@ -138,6 +138,7 @@ test "with no noise, an unknown node doesn't take its value from across a weak l
   cleaned = clean([0.0, none, 9.0], links, 0.0)
   expect cleaned.values == [0.0, 9.0, 9.0]
   expect cleaned.parts[0].report?.outcome == :matched_noise
+  expect cleaned.parts[0].report?.largest_change == 0.0
 }
 
 test "with no noise, the lengths along a path add up, and a repeat shortens its link" {

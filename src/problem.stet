@@ -85,6 +85,8 @@ pub data Scores {
   gap: F64,
   // The root mean square of what was taken from the observed nodes.
   removed: F64,
+  // The most that was taken from any one of them.
+  largest_change: F64,
 }
 
 // Scores values that are in range against flows that are within their capacities.
@@ -96,6 +98,7 @@ pub fn Problem.scores(self, strength: F64, values: [F64], flows: [F64]) -> Score
 
   claim identical(result.primal, scoring.primal_score(self, strength, values))
   claim identical(result.removed, scoring.root_mean_square_removed(@readings, values))
+  claim scoring.is_largest_change(result.largest_change, @readings, values)
 
   var outflows = List.filled(values.size, 0.0)
   var penalty = 0.0, gap = 0.0
@@ -118,7 +121,12 @@ pub fn Problem.scores(self, strength: F64, values: [F64], flows: [F64]) -> Score
   for node, value in values { gap += @node_gap(@readings[node], value, outflows[node]) }
 
   squares = @squared_changes(values)
-  Scores { primal: squares / 2.0 + penalty, gap, removed: (squares / F64(@observed_count)).sqrt() }
+  Scores {
+    primal: squares / 2.0 + penalty,
+    gap,
+    removed: (squares / F64(@observed_count)).sqrt(),
+    largest_change: @largest_change(values),
+  }
 }
 
 // Scores one level for all nodes, at an infinite strength. The flows then have no limit, so they
@@ -129,14 +137,17 @@ pub fn Problem.flat_scores(self, level: F64) -> Scores {
 
   claim identical(result.primal, scoring.squared_changes(@readings, values) / 2.0)
   claim identical(result.removed, scoring.root_mean_square_removed(@readings, values))
+  claim scoring.is_largest_change(result.largest_change, @readings, values)
 
   changes = @readings.filter_map(reading => reading.map(value => level - value))
-  squares = @squared_changes(List.filled(@node_count(), level))
+  levels = List.filled(@node_count(), level)
+  squares = @squared_changes(levels)
   count = F64(@observed_count)
   Scores {
     primal: squares / 2.0,
     gap: math.exact_sum(changes).powi(2) / count / 2.0,
     removed: (squares / count).sqrt(),
+    largest_change: @largest_change(levels),
   }
 }
 
@@ -151,6 +162,19 @@ fn Problem.squared_changes(self, values: [F64]) -> F64 {
   }
 
   squares
+}
+
+fn Problem.largest_change(self, values: [F64]) -> F64 {
+  require values.size == @readings.size
+
+  claim scoring.is_largest_change(result, @readings, values)
+
+  var largest = 0.0
+  for node, value in values {
+    if @readings[node] is some(reading) { largest = max(largest, (value - reading).abs()) }
+  }
+
+  largest
 }
 
 // How much lower a node's misfit plus `outflow × value` would be at the best value in range. For an

@@ -6,7 +6,13 @@ expect Problem([none, none], []) is none
 
 test "the best values and flows have no gap" {
   scores = problems.chain([0.0, none, 10.0]).scores(2.0, [2.0, 5.0, 8.0], [-2.0, -2.0])
-  expect scores == Scores { primal: 16.0, gap: 0.0, removed: 2.0 }
+  expect scores == Scores { primal: 16.0, gap: 0.0, removed: 2.0, largest_change: 2.0 }
+}
+
+test "the largest change can be up or down, and unknown nodes have none" {
+  problem = problems.chain([0.0, none, 10.0])
+  expect problem.scores(1.0, [3.0, 10.0, 8.0], [0.0, 0.0]).largest_change == 3.0
+  expect problem.scores(1.0, [1.0, 10.0, 8.0], [0.0, 0.0]).largest_change == 2.0
 }
 
 test "a small gap isn't lost beside a large score" {
@@ -58,6 +64,7 @@ test "every node and link of a large graph counts toward the gap" {
 test "a flat level's gap is what it loses against the mean" {
   problem = problems.chain([1.0, none, 5.0])
   expect problem.mean() == 3.0
-  expect problem.flat_scores(3.0) == Scores { primal: 4.0, gap: 0.0, removed: 2.0 }
+  expect problem.flat_scores(3.0)
+    == Scores { primal: 4.0, gap: 0.0, removed: 2.0, largest_change: 2.0 }
   expect problem.flat_scores(4.0).primal == 5.0 and problem.flat_scores(4.0).gap == 1.0
 }

@@ -11,6 +11,7 @@ pub spec fn are_scores_of(scores: Scores, problem: Problem, strength: F64, value
   values.size == problem.readings.size
     and identical(scores.primal, primal_score(problem, strength, values))
     and identical(scores.removed, root_mean_square_removed(problem.readings, values))
+    and is_largest_change(scores.largest_change, problem.readings, values)
     and any flows: List<F64> {
       are_within_capacities(flows, problem.edges, strength)
         and problem.scores(strength, values, flows) returns _
@@ -25,6 +26,7 @@ pub spec fn are_flat_scores_of(scores: Scores, problem: Problem, values: [F64]) 
     and (every value in values { identical(value, level) })
     and identical(scores.primal, squared_changes(problem.readings, values) / 2.0)
     and identical(scores.removed, root_mean_square_removed(problem.readings, values))
+    and is_largest_change(scores.largest_change, problem.readings, values)
     and problem.flat_scores(level) returns _
     and identical(scores.gap, problem.flat_scores(level).gap)
 }
@@ -58,6 +60,19 @@ pub spec fn squared_changes(readings: [F64?], values: [F64]) -> F64 {
 
 pub spec fn root_mean_square_removed(readings: [F64?], values: [F64]) -> F64 {
   (squared_changes(readings, values) / F64(readings.count(reading => reading is not none))).sqrt()
+}
+
+// No reading was moved further, and one was moved just that far. A NaN would stand for a change
+// that was one too.
+pub spec fn is_largest_change(largest: F64, readings: [F64?], values: [F64]) -> Bool {
+  (every node, reading in readings {
+    if reading is some(observed) {
+      largest.is_nan() or (value_at(values, node) - observed).abs() <= largest
+    }
+  })
+    and any node, reading in readings {
+      reading is some(observed) and identical((value_at(values, node) - observed).abs(), largest)
+    }
 }
 
 pub spec fn penalty(edges: [Edge], strength: F64, values: [F64]) -> F64 {

@@ -39,6 +39,8 @@ pub data Report {
   gap: F64,
   // The root mean square of what was taken from the observed nodes.
   removed: F64,
+  // The greatest distance between a reading and its cleaned value.
+  largest_change: F64,
   iterations: Int,
 }
 
@@ -67,7 +69,8 @@ pub data Fit { values: List<F64>, report: Report }
 
 // The report's numbers are those of the values, at the report's strength.
 pub spec fn Fit.is_scored(self, problem: Problem) -> Bool {
-  scores = Scores { primal: @report.primal_score, gap: @report.gap, removed: @report.removed }
+  Report { primal_score, gap, removed, largest_change, .. } = @report
+  scores = Scores { primal: primal_score, gap, removed, largest_change }
   match @report.outcome {
     :flat => @report.strength == F64.infinity() and are_flat_scores_of(scores, problem, @values)
     :matched_noise | :out_of_iterations => are_scores_of(scores, problem, @report.strength, @values)
@@ -216,8 +219,8 @@ fn first_strength(problem: Problem, noise: F64) -> F64 {
 }
 
 fn report_of(outcome: Outcome, strength: F64, scores: Scores, iterations: Int) -> Report {
-  Scores { primal, gap, removed } = scores
-  Report { outcome, strength, primal_score: primal, gap, removed, iterations }
+  Scores { primal, gap, removed, largest_change } = scores
+  Report { outcome, strength, primal_score: primal, gap, removed, largest_change, iterations }
 }
 
 // What a part's scores have to meet.

@@ -20,15 +20,17 @@ fn checked_report(model: Model, options: Options) -> Report {
   expect best_score - rounding <= score <= best_score + cleaned.gap() + rounding
   expect report.dual_score() <= best_score + rounding
 
-  var count = 0.0, removed = 0.0, distance = 0.0
+  var count = 0.0, removed = 0.0, largest_change = 0.0, distance = 0.0
   for node, reading in model.readings {
     observed = reading else continue
     count += 1.0
     removed += (values[node] - observed).powi(2)
+    largest_change = max(largest_change, (values[node] - observed).abs())
     distance += (values[node] - best[node]).powi(2)
   }
 
   expect report.removed.is_near((removed / count).sqrt(), 1e-9)
+  expect report.largest_change == largest_change
   expect cleaned.regions.all(region => region.nodes.any(node => model.readings[node] is not none))
   if report.is_converged() { expect distance / count <= 2.0 * options.tolerance }
   report
