@@ -171,6 +171,12 @@ fn Problem.largest_change(self, values: [F64]) -> F64 {
 
   var largest = 0.0
   for node, value in values {
+    invariant if @readings[..node].all(reading => reading is none) {
+      identical(largest, 0.0)
+    } else {
+      scoring.is_largest_change(largest, @readings[..node], values)
+    }
+
     if @readings[node] is some(reading) { largest = max(largest, (value - reading).abs()) }
   }
 
