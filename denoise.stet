@@ -75,6 +75,7 @@ pub fn clean(values: [F64?], links: [Link], noise: F64, options: Options = Optio
       and result.is_within(values)
       and result.is_justified(values, noise, options)
       and result.is_scored(values, links)
+      and result.keeps_to_cap(values, noise, options)
   }
 
   claim if succeeds {
@@ -113,6 +114,7 @@ pub fn clean_best_effort(
   claim if succeeds { result.is_within(values) }
   claim if succeeds { result.is_justified(values, noise, options) }
   claim if succeeds { result.is_scored(values, links) }
+  claim if succeeds { result.keeps_to_cap(values, noise, options) }
   claim if succeeds and noise == 0.0 {
     every node, value in values { value is none or result.values[node] == value }
   }
@@ -207,6 +209,21 @@ spec fn Cleaned.is_justified(self, readings: [F64?], noise: F64, options: Option
 
 spec fn Cleaned.is_scored(self, readings: [F64?], links: [Link]) -> Bool {
   every part in @parts { part.is_scored(@values, readings, linking.joining(links)) }
+}
+
+// No reading of a part that converged was moved by more than the cap. This looks at the values
+// themselves, and not at what a report says of them. With a noise of 0, none is moved at all.
+spec fn Cleaned.keeps_to_cap(self, readings: [F64?], noise: F64, options: Options) -> Bool {
+  noise == 0.0 or every part in @parts {
+    if part.report is some(report) and report.outcome is not :out_of_iterations {
+      every node in part.nodes {
+        if readings.get(node) is some(some(reading)) {
+          @values.get(node) is some(some(value))
+            and (value - reading).abs() <= options.change_limit * noise
+        }
+      }
+    }
+  }
 }
 
 spec fn Cleaned.has_independent_parts(

@@ -19,6 +19,7 @@ pub type InputError =
   | bad_tolerance
   | bad_noise_tolerance
   | bad_max_iterations
+  | bad_change_limit
   | too_large
 
 InputError is Shown {
@@ -31,6 +32,7 @@ InputError is Shown {
       :bad_tolerance => "tolerance must be above 0 and below 1"
       :bad_noise_tolerance => "noise_tolerance must be above 0 and below 1"
       :bad_max_iterations => "max_iterations must be at least 1"
+      :bad_change_limit => "change_limit must be at least 1, and may be infinite"
       :too_large => "there can be at most 2^32 nodes and 2^31 links"
     }
   }
@@ -49,6 +51,7 @@ pub spec fn is_valid(values: [F64?], links: [Link], noise: F64, options: Options
     and 0.0 < options.tolerance < 1.0
     and 0.0 < options.noise_tolerance < 1.0
     and options.max_iterations >= 1
+    and options.change_limit >= 1.0
 }
 
 pub fn validate(values: [F64?], links: [Link], noise: F64, options: Options) fails InputError {
@@ -68,4 +71,5 @@ pub fn validate(values: [F64?], links: [Link], noise: F64, options: Options) fai
   if not 0.0 < options.tolerance < 1.0 { fail :bad_tolerance }
   if not 0.0 < options.noise_tolerance < 1.0 { fail :bad_noise_tolerance }
   if options.max_iterations < 1 { fail :bad_max_iterations }
+  if not options.change_limit >= 1.0 { fail :bad_change_limit }
 }

@@ -35,4 +35,11 @@ test "each option is checked" {
   expect validate(pair, [], 1.0, Options { max_iterations: 0 }) fails :bad_max_iterations
 }
 
+test "change_limit is at least 1, and may be infinite" {
+  bad = each(0.99, F64.nan(), 0.0, -F64.infinity())
+  (good, noise) = (each(1.0, F64.infinity()), each(0.0, 1.0))
+  expect validate(pair, [], noise, Options { change_limit: bad }) fails :bad_change_limit
+  expect validate(pair, [], noise, Options { change_limit: good }) succeeds
+}
+
 expect "{InputError.bad_link_end(3)}" == "link 3 names a node that doesn't exist"

@@ -19,6 +19,9 @@ pub data Options {
   noise_tolerance: F64 = 0.01,
   // The most paired updates to spend on a part, over all the strengths that are tried.
   max_iterations: Int = 100_000,
+  // A part has converged only if no reading was moved by more than `change_limit × noise`, which is
+  // called the cap. It may be infinite.
+  change_limit: F64 = 6.0,
 }
 
 pub type Outcome =
