@@ -78,7 +78,13 @@ expect "{NotConverged { max_iterations: 7, gap: 0.5 }}"
   == "denoising didn't meet its tolerances in max_iterations (7); the gap is 0.5"
 
 test "the defaults are those that README.md gives" {
-  expect Options {} == Options { tolerance: 1e-5, noise_tolerance: 0.01, max_iterations: 100_000, change_limit: 6.0 }
+  expect Options {} == Options {
+    tolerance: 1e-5,
+    noise_tolerance: 0.01,
+    max_iterations: 100_000,
+    change_limit: 6.0,
+  }
+
   expect Link { from: 0, to: 1 }.weight == 1.0
 }
 

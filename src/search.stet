@@ -4,8 +4,12 @@
 // the strength, and it bends downward as they merge. So a secant through those squares approaches
 // the noise from below, which matters because too great a strength is slow to solve. Once there's a
 // bracket, it's halved whenever a secant would leave it.
+//
+// Where the cap is nearer than the noise, the largest change stands in for what's removed. That can
+// fall as the strength grows, but it never jumps, so a bracket still holds an answer.
 
-// A position is the logarithm of a strength. The ratio is what it removed, divided by the noise.
+// A position is the logarithm of a strength. The ratio is what it removed, divided by what's
+// wanted.
 data Trial { position: F64, ratio: F64 }
 
 pub type Search {
@@ -33,7 +37,7 @@ pub fn Search.new(first_strength: F64) -> Search {
 pub fn Search.strength(self) -> F64 { @position.exp() }
 
 // Moves on from a strength that's certain to be on the wrong side. `ratio` is what it removed,
-// divided by the noise.
+// divided by what's wanted.
 pub fn Search.reject(edit self, ratio: F64) {
   trial = Trial { position: @position, ratio }
   if ratio < 1.0 { @too_weak = @position } else { @too_strong = @position }
@@ -67,9 +71,9 @@ fn Search.next_position(edit self, move: F64) -> F64 {
   position
 }
 
-// The secant's slope, with this trial's squares as the units. What's removed never shrinks as the
-// strength grows, and never grows faster, so the true slope is from 0 to 1. Trials are approximate,
-// and may have removed nothing, so this keeps to that range.
+// The secant's slope, with this trial's squares as the units. What's removed never grows faster
+// than the strength, and only a rise is worth following, so the slope should be from 0 to 1. Trials
+// are approximate, and may have removed nothing, so this keeps to that range.
 fn Trial.slope_from(self, other: Trial) -> F64 {
   rise = 1.0 - (other.ratio / @ratio).powi(2)
   run = 1.0 - (2.0 * (other.position - @position)).exp()

@@ -1,4 +1,5 @@
-// Cleans one connected part, tuning the strength until what's removed is the size of the noise.
+// Cleans one connected part, tuning the strength until what's removed is the size of the noise,
+// or until some reading has been moved as far as it may be.
 
 import math
 import ./tree { Tree }
@@ -24,12 +25,16 @@ pub data Options {
   change_limit: F64 = 6.0,
 }
 
+// All but the last are converged, and then no reading was moved by more than the cap.
 pub type Outcome =
   // The gap meets the tolerance, and what was removed is the size of the noise.
   | matched_noise
   // The gap meets the tolerance with one value for the whole part, since noise explains all of its
   // variation. The strength is infinite.
   | flat
+  // The gap meets the tolerance, and less than the noise was removed, since some reading was moved
+  // to the cap, or to within `noise_tolerance` of it.
+  | at_limit
   // It didn't converge. The values are still in range, and the gap is still a bound.
   | out_of_iterations
 
@@ -59,12 +64,17 @@ pub fn Report.is_converged(self) -> Bool { @outcome != :out_of_iterations }
 pub spec fn Report.is_justified(self, observed_count: Size, noise: F64, options: Options) -> Bool {
   is_gap_met = @gap <= options.tolerance * F64(observed_count) * noise * noise
   is_matched = (@removed - noise).abs() <= options.noise_tolerance * noise
+  cap = if noise == 0.0 { 0.0 } else { options.change_limit * noise }
+  is_sound = is_gap_met and @largest_change <= cap
+  is_at_limit = @removed < (1.0 - options.noise_tolerance) * noise
+    and @largest_change >= (1.0 - options.noise_tolerance) * cap
   0 <= @iterations <= options.max_iterations and match @outcome {
-    :matched_noise => is_gap_met and is_matched
-    :flat => is_gap_met and @removed - noise <= options.noise_tolerance * noise
+    :matched_noise => is_sound and is_matched
+    :flat => is_sound and @removed - noise <= options.noise_tolerance * noise
+    :at_limit => is_sound and is_at_limit
     // It doesn't give up early, or on an answer that's good enough.
-    :out_of_iterations =>
-      not (is_gap_met and is_matched) and (noise == 0.0 or @iterations == options.max_iterations)
+    :out_of_iterations => not (is_sound and (is_matched or is_at_limit))
+      and (noise == 0.0 or @iterations == options.max_iterations)
   }
 }
 
@@ -76,7 +86,8 @@ pub spec fn Fit.is_scored(self, problem: Problem) -> Bool {
   scores = Scores { primal: primal_score, gap, removed, largest_change }
   match @report.outcome {
     :flat => @report.strength == F64.infinity() and are_flat_scores_of(scores, problem, @values)
-    :matched_noise | :out_of_iterations => are_scores_of(scores, problem, @report.strength, @values)
+    :matched_noise | :at_limit | :out_of_iterations =>
+      are_scores_of(scores, problem, @report.strength, @values)
   }
 }
 
@@ -96,12 +107,13 @@ pub fn fit(problem: Problem, noise: F64, options: Options) -> Fit {
 
   mean = problem.mean()
   scores = problem.flat_scores(mean)
-  if goal.is_gap_met(scores) and scores.removed - noise <= goal.slack() {
+  is_only_noise = goal.is_gap_met(scores) and scores.removed - noise <= goal.slack()
+  if is_only_noise and scores.largest_change <= goal.cap() {
     report = report_of(:flat, F64.infinity(), scores, 0)
     return Fit { values: List.filled(problem.node_count(), mean), report }
   }
 
-  tuned(problem, goal)
+  tuned(problem, goal, if is_only_noise { :noise_or_cap } else { :noise })
 }
 
 // With no noise the strength is 0, and the readings are the best values.
@@ -125,9 +137,16 @@ fn iterations_before_cuts(node_count: Size, is_tree: Bool) -> Int {
   if is_tree { 200 } else { 1000 + 4 * node_count.isqrt() }
 }
 
+// What the search for a strength is steered by. Either way, only the goal says when it's done.
+type Aim =
+  // The cap is left out until it's seen to matter. A gap says far less about one node than about
+  // their average, so heeding it would slow every part down.
+  | noise
+  | noise_or_cap
+
 // Each strength starts from where the last left off, and is only solved until it's seen to be
 // wrong.
-fn tuned(problem: Problem, goal: Goal) -> Fit {
+fn tuned(problem: Problem, goal: Goal, first_aim: Aim) -> Fit {
   proved require goal.options.max_iterations > 0
 
   claim problem.is_in_range(result.values)
@@ -137,13 +156,14 @@ fn tuned(problem: Problem, goal: Goal) -> Fit {
   max_iterations = goal.options.max_iterations
   as_tree = Tree(problem)
   cuts_begin = iterations_before_cuts(problem.node_count(), as_tree is not none)
-  var solver = Solver(problem), search = Search(first_strength(problem, goal.noise))
-  var cutter: Cutter? = none, iterations = 0
+  new_search = Search(first_strength(problem, goal.noise))
+  var solver = Solver(problem), cutter: Cutter? = none, iterations = 0
+  var aim = first_aim, search = copy new_search, search_began = 0
   loop {
     decreases max_iterations - iterations
 
     strength = search.strength()
-    step_count = min(round_size(iterations), max_iterations - iterations)
+    step_count = min(round_size(iterations - search_began), max_iterations - iterations)
     solver.run_round(problem, strength, step_count)
     iterations += step_count
 
@@ -164,12 +184,17 @@ fn tuned(problem: Problem, goal: Goal) -> Fit {
 
     Answer { values, scores } = take answer
     outcome = goal.outcome(scores)
-    if outcome == :matched_noise or iterations == max_iterations {
+    if outcome != :out_of_iterations or iterations == max_iterations {
       return Fit { values, report: report_of(outcome, strength, scores, iterations) }
     }
 
-    if goal.rules_out_strength(scores, is_exact: cutter?.is_finished() else false) {
-      search.reject(scores.removed / goal.noise)
+    doubt = goal.doubt(scores, is_exact: cutter?.is_finished() else false)
+    if aim == :noise and goal.is_held_back_by_cap(scores, doubt) {
+      // What was too weak for the noise may be too strong for the cap, so the search starts anew.
+      (aim, search, search_began) = (:noise_or_cap, copy new_search, iterations)
+      cutter = none
+    } else if goal.rules_out_strength(aim, scores, doubt) {
+      search.reject(goal.ratio(aim, scores.removed, scores.largest_change))
       cutter = none
     }
   }
@@ -235,16 +260,65 @@ fn Goal.is_gap_met(self, scores: Scores) -> Bool {
   scores.gap <= @options.tolerance * F64(@observed_count) * @noise * @noise
 }
 
-// What to report if the work stops at these scores.
-fn Goal.outcome(self, scores: Scores) -> Outcome {
-  is_matched = (scores.removed - @noise).abs() <= @slack()
-  if is_matched and @is_gap_met(scores) { :matched_noise } else { :out_of_iterations }
+// A noise of 0 moves nothing, even if the limit is infinite.
+fn Goal.cap(self) -> F64 {
+  if @noise == 0.0 { 0.0 } else { @options.change_limit * @noise }
 }
 
-// Whether the scores miss the noise, on a side that the best values at this strength are on too.
-// The misfit curves upward, so the gap limits how far those can be from the values that were
-// scored. An exact answer's gap is only rounding, which more steps won't remove, so it's ignored.
-fn Goal.rules_out_strength(self, scores: Scores, is_exact: Bool) -> Bool {
-  miss = (scores.removed - @noise).abs()
-  miss > @slack() and (is_exact or miss > (2.0 * scores.gap / F64(@observed_count)).sqrt())
+// What to report if the work stops at these scores.
+fn Goal.outcome(self, scores: Scores) -> Outcome {
+  if @is_gap_met(scores) { @outcome_by_changes(scores) } else { :out_of_iterations }
+}
+
+// What it would be if the gap were met.
+fn Goal.outcome_by_changes(self, scores: Scores) -> Outcome {
+  nearly = 1.0 - @options.noise_tolerance
+  if not scores.largest_change <= @cap() {
+    :out_of_iterations
+  } else if @is_matched(scores) {
+    :matched_noise
+  } else if scores.removed < nearly * @noise and scores.largest_change >= nearly * @cap() {
+    :at_limit
+  } else {
+    :out_of_iterations
+  }
+}
+
+fn Goal.is_matched(self, scores: Scores) -> Bool { (scores.removed - @noise).abs() <= @slack() }
+
+// How far the best values at this strength can be from those that were scored, at any one observed
+// node, and by root mean square. The misfit curves upward, so the gap limits both. An exact
+// answer's gap is only rounding, which more steps won't remove, so it's ignored.
+data Doubt { at_one_node: F64, on_average: F64 }
+
+fn Goal.doubt(self, scores: Scores, is_exact: Bool) -> Doubt {
+  squares = if is_exact { 0.0 } else { 2.0 * scores.gap }
+  Doubt { at_one_node: squares.sqrt(), on_average: (squares / F64(@observed_count)).sqrt() }
+}
+
+// Whether a strength that isn't too strong for the noise is too strong for the cap. A rough
+// answer can exceed the cap in passing, so it has to be certain, or one that would otherwise do.
+fn Goal.is_held_back_by_cap(self, scores: Scores, doubt: Doubt) -> Bool {
+  excess = scores.largest_change - @cap()
+  if @is_matched(scores) and @is_gap_met(scores) { return excess > 0.0 }
+  scores.removed - @noise <= @slack() and excess > doubt.at_one_node
+}
+
+// How much was removed, where 1 is just right. The largest change is aimed at the middle of the
+// range that `:at_limit` allows.
+fn Goal.ratio(self, aim: Aim, removed: F64, largest_change: F64) -> F64 {
+  if aim == :noise { return removed / @noise }
+  max(removed / @noise, largest_change / ((1.0 - @options.noise_tolerance / 2.0) * @cap()))
+}
+
+// Whether the scores miss the aim, on a side that the best values at this strength are on too.
+fn Goal.rules_out_strength(self, aim: Aim, scores: Scores, doubt: Doubt) -> Bool {
+  Scores { removed, largest_change, .. } = scores
+  if aim == :noise {
+    return not @is_matched(scores) and (removed - @noise).abs() > doubt.on_average
+  }
+
+  least = @ratio(aim, removed - doubt.on_average, largest_change - doubt.at_one_node)
+  most = @ratio(aim, removed + doubt.on_average, largest_change + doubt.at_one_node)
+  @outcome_by_changes(scores) == :out_of_iterations and (least >= 1.0 or most < 1.0)
 }

@@ -81,7 +81,13 @@ test "one wild reading doesn't hold up a picture that has unknown nodes" {
   }
 
   picture[1830] = 1e9
-  _ = iterations_needed(picture, denoise.grid([60, 60]), 1.0, few_thousand)
+  links = denoise.grid([60, 60])
+  _ = iterations_needed(picture, links, 1.0, Options {
+    ..few_thousand,
+    change_limit: F64.infinity(),
+  })
+
+  expect denoise.clean(picture, links, 1.0, few_thousand).parts[0].report?.outcome == :at_limit
 }
 
 test "a graph converges whatever its shape, its weights, its gaps and its range" (seed: u32) {
@@ -107,7 +113,10 @@ test "a graph converges whatever its shape, its weights, its gaps and its range"
     values[rng.between(1, node_count - 2)] = (10.0).pow(8.0 * rng.float())
   }
 
-  _ = iterations_needed(values, links, 0.9 + 0.3 * rng.float(), Options { max_iterations: 6000 })
+  (noise, options) = (0.9 + 0.3 * rng.float(), Options { max_iterations: 6000 })
+  _ = iterations_needed(values, links, noise, Options { ..options, change_limit: F64.infinity() })
+  outcome = denoise.clean(values, links, noise, options).parts[0].report?.outcome
+  expect outcome == :matched_noise or outcome == :at_limit
 }
 
 test "a small graph meets any noise_tolerance that floats can" (seed: u32) {
