@@ -36,8 +36,11 @@ pub fn Search.new(first_strength: F64) -> Search {
 
 pub fn Search.strength(self) -> F64 { @position.exp() }
 
-// Moves on from a strength that's certain to be on the wrong side. `ratio` is what it removed,
-// divided by what's wanted.
+// Whether it has taken more trials than a smooth curve does.
+pub fn Search.is_slow(self) -> Bool { @secants_left == 0 }
+
+// Moves on from a strength that's on the wrong side. `ratio` is what it removed, divided by what's
+// wanted.
 pub fn Search.reject(edit self, ratio: F64) {
   trial = Trial { position: @position, ratio }
   if ratio < 1.0 { @too_weak = @position } else { @too_strong = @position }

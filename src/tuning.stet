@@ -113,7 +113,7 @@ pub fn fit(problem: Problem, noise: F64, options: Options) -> Fit {
     return Fit { values: List.filled(problem.node_count(), mean), report }
   }
 
-  tuned(problem, goal, if is_only_noise { :noise_or_cap } else { :noise })
+  tuned(problem, goal, if is_only_noise { :cap_on_trust } else { :noise })
 }
 
 // With no noise the strength is 0, and the readings are the best values.
@@ -137,12 +137,17 @@ fn iterations_before_cuts(node_count: Size, is_tree: Bool) -> Int {
   if is_tree { 200 } else { 1000 + 4 * node_count.isqrt() }
 }
 
-// What the search for a strength is steered by. Either way, only the goal says when it's done.
+// What the search for a strength is steered by. The last two heed the noise as well as the cap.
+// Whichever it is, only the goal says when a part is done.
 type Aim =
   // The cap is left out until it's seen to matter. A gap says far less about one node than about
   // their average, so heeding it would slow every part down.
   | noise
-  | noise_or_cap
+  // The largest change is taken on trust once the gap meets the tolerance. On a large picture it
+  // has nearly always settled by then, and to be certain would take five times as long.
+  | cap_on_trust
+  // Misplaced trust leaves a bracket with no answer in it, so a slow search ends up here.
+  | cap_for_certain
 
 // Each strength starts from where the last left off, and is only solved until it's seen to be
 // wrong.
@@ -189,9 +194,15 @@ fn tuned(problem: Problem, goal: Goal, first_aim: Aim) -> Fit {
     }
 
     doubt = goal.doubt(scores, is_exact: cutter?.is_finished() else false)
-    if aim == :noise and goal.is_held_back_by_cap(scores, doubt) {
-      // What was too weak for the noise may be too strong for the cap, so the search starts anew.
-      (aim, search, search_began) = (:noise_or_cap, copy new_search, iterations)
+    next_aim: Aim = match aim {
+      :noise if goal.is_held_back_by_cap(scores, doubt) => :cap_on_trust
+      :cap_on_trust if search.is_slow() => :cap_for_certain
+      else => aim
+    }
+
+    if next_aim != aim {
+      // A bracket that was found for one aim may be wrong for the next, so the search starts anew.
+      (aim, search, search_began) = (next_aim, copy new_search, iterations)
       cutter = none
     } else if goal.rules_out_strength(aim, scores, doubt) {
       search.reject(goal.ratio(aim, scores.removed, scores.largest_change))
@@ -311,14 +322,16 @@ fn Goal.ratio(self, aim: Aim, removed: F64, largest_change: F64) -> F64 {
   max(removed / @noise, largest_change / ((1.0 - @options.noise_tolerance / 2.0) * @cap()))
 }
 
-// Whether the scores miss the aim, on a side that the best values at this strength are on too.
+// Whether the scores miss the aim, on a side that the best values at this strength are on too, or
+// are trusted to be.
 fn Goal.rules_out_strength(self, aim: Aim, scores: Scores, doubt: Doubt) -> Bool {
   Scores { removed, largest_change, .. } = scores
   if aim == :noise {
     return not @is_matched(scores) and (removed - @noise).abs() > doubt.on_average
   }
 
-  least = @ratio(aim, removed - doubt.on_average, largest_change - doubt.at_one_node)
-  most = @ratio(aim, removed + doubt.on_average, largest_change + doubt.at_one_node)
+  margin = if aim == :cap_on_trust and @is_gap_met(scores) { 0.0 } else { doubt.at_one_node }
+  least = @ratio(aim, removed - doubt.on_average, largest_change - margin)
+  most = @ratio(aim, removed + doubt.on_average, largest_change + margin)
   @outcome_by_changes(scores) == :out_of_iterations and (least >= 1.0 or most < 1.0)
 }

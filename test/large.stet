@@ -67,6 +67,22 @@ fn try_ring() {
   Console.print("a ring of 100,000: {cleaned.regions.size} regions")
 }
 
+// With the noise overestimated, only the cap keeps this picture from being flat.
+fn try_bright_square() {
+  var rng = random.new(3), values = List<F64?>()
+  for node in 0..1_000_000 {
+    is_bright = 500 <= node % 1000 < 510 and 500 <= node / 1000 < 510
+    values.push(rng.normal() + if is_bright { 12.0 } else { 0.0 })
+  }
+
+  name = "a square of 10 × 10 on a picture of 1000 × 1000"
+  options = denoise.Options { max_iterations: 2500 }
+  cleaned = denoise.clean(values, denoise.grid([1000, 1000]), 1.05, options)
+  height = cleaned.values[505_505] else fail Wrong { name, what: "it has no value" }
+  Console.print("{name}: {height.to_fixed(1)} of its 12 is left")
+  if not height > 6.0 { fail Wrong { name, what: "its height is {height}" } }
+}
+
 fn main() {
   try_out("a picture of 1000 × 1000", disc(1000), denoise.grid([1000, 1000]), 0.0, 0.2)
   try_out("a picture of 256 × 256, 30% unknown", disc(256), denoise.grid([256, 256]), 0.3, 0.3)
@@ -83,4 +99,5 @@ fn main() {
   try_out("10,000 parts of 20", stripes(200_000, 10), chains, 0.0, 0.8)
   try_repeated_link()
   try_ring()
+  try_bright_square()
 }

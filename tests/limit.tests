@@ -151,6 +151,7 @@ test "a scene converges, and none of its readings is moved by more than the cap"
   options = Options {
     change_limit: [1.0, 1.5, 3.0, 6.0][rng.below(4)],
     noise_tolerance: [0.5, 0.01, 0.01, 1e-8][rng.below(4)],
+    tolerance: [0.5, 1e-5][rng.below(2)],
   }
 
   cleaned = denoise.clean(readings, links, noise, options)
@@ -182,4 +183,12 @@ test "a scene that stays well under the cap gets just the answer that it would w
   free = denoise.clean(readings, links, noise, unlimited)
   options = Options { change_limit: max(1.5 * report_of(free).largest_change / noise, 1.0) }
   expect denoise.clean(readings, links, noise, options) == free
+}
+
+test "a tolerance so loose that it misleads the search doesn't keep a picture from converging" {
+  var rng = random.new(each(0..8)), picture = List<F64?>()
+  for _ in 0..400 { picture.push(rng.normal()) }
+  options = Options { tolerance: 0.5, noise_tolerance: 1e-6, change_limit: 1.0 }
+  expect report_of(denoise.clean(picture, denoise.grid([20, 20]), 1.0, options)).outcome
+    == :at_limit
 }
