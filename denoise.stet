@@ -211,19 +211,8 @@ spec fn Cleaned.is_scored(self, readings: [F64?], links: [Link]) -> Bool {
   every part in @parts { part.is_scored(@values, readings, linking.joining(links)) }
 }
 
-// No reading of a part that converged was moved by more than the cap. This looks at the values
-// themselves, and not at what a report says of them. With a noise of 0, none is moved at all.
 spec fn Cleaned.keeps_to_cap(self, readings: [F64?], noise: F64, options: Options) -> Bool {
-  noise == 0.0 or every part in @parts {
-    if part.report is some(report) and report.outcome is not :out_of_iterations {
-      every node in part.nodes {
-        if readings.get(node) is some(some(reading)) {
-          @values.get(node) is some(some(value))
-            and (value - reading).abs() <= options.change_limit * noise
-        }
-      }
-    }
-  }
+  every part in @parts { part.keeps_to_cap(@values, readings, noise, options) }
 }
 
 spec fn Cleaned.has_independent_parts(

@@ -98,6 +98,55 @@ spec fn is_scored_on(fit: Fit, readings: [F64?], edges: [Edge]) -> Bool {
   }
 }
 
+// No reading of a part that converged was moved by more than the cap, and if it's `:at_limit`, one
+// was moved nearly that far. This looks at the values themselves, and not at what the report says
+// of them. With a noise of 0, no reading is moved at all.
+pub spec fn Part.keeps_to_cap(
+  self,
+  values: [F64?],
+  readings: [F64?],
+  noise: F64,
+  options: Options,
+) -> Bool {
+  report = @report else return true
+  cap = if noise == 0.0 { 0.0 } else { options.change_limit * noise }
+  nearly = (1.0 - options.noise_tolerance) * cap
+  is_within_cap = every node in @nodes {
+    if change_at(node, values, readings) is some(change) { change <= cap }
+  }
+
+  is_near_cap = any node in @nodes {
+    change_at(node, values, readings) is some(change) and change >= nearly
+  }
+
+  match report.outcome {
+    :matched_noise | :flat => is_within_cap
+    :at_limit => is_within_cap and is_near_cap
+    :out_of_iterations => true
+  }
+}
+
+// It's none for an unknown node. A reading that lost its value would have moved infinitely far.
+spec fn change_at(node: Int, values: [F64?], readings: [F64?]) -> F64? {
+  reading = try (readings.get(node) else none)
+  value = (values.get(node) else none) else return F64.infinity()
+  (value - reading).abs()
+}
+
+// The report keeps to the cap, and its largest change is the values' own.
+proof fn reports_bind_values(
+  part: Part,
+  values: [F64?],
+  readings: [F64?],
+  links: [Link],
+  noise: F64,
+  options: Options,
+) {
+  require part.is_justified(readings, noise, options), part.is_scored(values, readings, links)
+
+  claim part.keeps_to_cap(values, readings, noise, options)
+}
+
 pub data CleanedParts { values: List<F64?>, part_of: List<Size>, parts: List<Part> }
 
 // The input has to be valid, and each link has to join two different nodes with a positive weight.
@@ -112,6 +161,12 @@ pub fn clean_each(readings: [F64?], links: [Link], noise: F64, options: Options)
   }
 
   claim every part in result.parts { part.is_scored(result.values, readings, links) }
+  claim every part in result.parts {
+    part.keeps_to_cap(result.values, readings, noise, options)
+  } by {
+    reports_bind_values(part, result.values, readings, links, noise, options)
+  }
+
   claim if noise == 0.0 {
     every node, reading in readings { reading is none or result.values[node] == reading }
   }
