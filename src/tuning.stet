@@ -143,8 +143,8 @@ type Aim =
   // The cap is left out until it's seen to matter. A gap says far less about one node than about
   // their average, so heeding it would slow every part down.
   | noise
-  // The largest change is taken on trust once the gap meets the tolerance. On a large picture it
-  // has nearly always settled by then, and to be certain would take five times as long.
+  // The largest change is trusted to be no further off than the average one. On a large picture it
+  // settles early, and to be certain would take ten times as long.
   | cap_on_trust
   // Misplaced trust leaves a bracket with no answer in it, so a slow search ends up here.
   | cap_for_certain
@@ -161,9 +161,8 @@ fn tuned(problem: Problem, goal: Goal, first_aim: Aim) -> Fit {
   max_iterations = goal.options.max_iterations
   as_tree = Tree(problem)
   cuts_begin = iterations_before_cuts(problem.node_count(), as_tree is not none)
-  new_search = Search(first_strength(problem, goal.noise))
   var solver = Solver(problem), cutter: Cutter? = none, iterations = 0
-  var aim = first_aim, search = copy new_search, search_began = 0
+  var aim = first_aim, search = Search(first_strength(problem, goal.noise)), search_began = 0
   loop {
     decreases max_iterations - iterations
 
@@ -201,8 +200,10 @@ fn tuned(problem: Problem, goal: Goal, first_aim: Aim) -> Fit {
     }
 
     if next_aim != aim {
-      // A bracket that was found for one aim may be wrong for the next, so the search starts anew.
-      (aim, search, search_began) = (next_aim, copy new_search, iterations)
+      // A bracket that was found for one aim may be wrong for the next, so the search starts anew,
+      // as if what's removed were in proportion to the strength.
+      search = Search(strength / goal.ratio(next_aim, scores.removed, scores.largest_change))
+      (aim, search_began) = (next_aim, iterations)
       cutter = none
     } else if goal.rules_out_strength(aim, scores, doubt) {
       search.reject(goal.ratio(aim, scores.removed, scores.largest_change))
@@ -330,7 +331,7 @@ fn Goal.rules_out_strength(self, aim: Aim, scores: Scores, doubt: Doubt) -> Bool
     return not @is_matched(scores) and (removed - @noise).abs() > doubt.on_average
   }
 
-  margin = if aim == :cap_on_trust and @is_gap_met(scores) { 0.0 } else { doubt.at_one_node }
+  margin = if aim == :cap_on_trust { doubt.on_average } else { doubt.at_one_node }
   least = @ratio(aim, removed - doubt.on_average, largest_change - margin)
   most = @ratio(aim, removed + doubt.on_average, largest_change + margin)
   @outcome_by_changes(scores) == :out_of_iterations and (least >= 1.0 or most < 1.0)

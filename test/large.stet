@@ -76,7 +76,7 @@ fn try_bright_square() {
   }
 
   name = "a square of 10 × 10 on a picture of 1000 × 1000"
-  options = denoise.Options { max_iterations: 2500 }
+  options = denoise.Options { max_iterations: 1000 }
   cleaned = denoise.clean(values, denoise.grid([1000, 1000]), 1.05, options)
   height = cleaned.values[505_505] else fail Wrong { name, what: "it has no value" }
   Console.print("{name}: {height.to_fixed(1)} of its 12 is left")
