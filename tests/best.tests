@@ -74,6 +74,12 @@ test "a ring and a strip, which are finished by cuts, are within their gaps of t
   expect report.outcome == :matched_noise and report.iterations > 1200 and report.gap < 1e-6
 }
 
+test "a picture that's held back by the cap is within its gap of the best" {
+  var model = picture(24, 20, each(0.0, 0.3))
+  model.readings[100] = 40.0
+  expect checked_report(model, Options { change_limit: each(1.0, 2.0) }).outcome == :at_limit
+}
+
 // The solver works in batches of 8192. The weights differ, so that no batch can stand in for
 // another.
 test "a picture that's split into batches is within its gap of the best" {

@@ -96,8 +96,9 @@ test "the most extreme numbers give values in range, and a gap that's a number" 
   links = pairs.map(((from, to, at)) => Link { from, to, weight: extremes[at] })
   noise = if noise_pick == 0 { 0.0 } else { extremes[noise_pick] }
 
-  // The greater limit is enough for a part with a cycle to get as far as the cuts.
-  options = Options { max_iterations: each(500, 1500) }
+  // The greater max_iterations is enough for a part with a cycle to get as far as the cuts.
+  // Four nodes can only meet the cap if change_limit is below 2.
+  options = Options { max_iterations: each(500, 1500), change_limit: each(6.0, 1.0) }
   cleaned = denoise.clean_best_effort(values, links, noise, options)
   expect cleaned.gap() >= 0.0
   for part in cleaned.parts {
