@@ -27,7 +27,12 @@ It minimizes this score, by paired primal and dual updates:
 
     Σ observed nodes (cleaned − observed)² / 2  +  strength × Σ links weight × |jump across the link|
 
-Each connected *part* of the graph gets its own strength, which is tuned until the root mean square of what was removed equals the noise. If the estimate is too low some noise stays, and if it's too high real contrast is lost, so it's safer to err low. A feature that's tiny beside its part can be lost even if the estimate is right: on an even picture of 300 × 300, a spot of 3 × 3 that stands 10 times the noise above it is removed, while an estimate 5% lower keeps it.
+Each connected *part* of the graph gets its own strength, which is tuned until the root mean square of what was removed equals the noise. If the estimate is too low some noise stays, and if it's too high real contrast is lost, so it's safer to err low.
+
+The tuning stops short of the noise if it would move any reading by more than the *cap*, which is `change_limit × noise`. That keeps a cell, a defect or a spike that's tiny beside its part. The rule has its limits:
+- A small feature that's fainter than the cap can still be lost.
+- A bright one can lose up to the cap in height. On an even picture, a spot that stands 10 times the noise above the rest can come back at 4.
+- One wild reading can leave more noise in its whole part, since the part has only one strength. So mark it as unknown.
 
 With a noise of 0, the readings are returned unchanged, and each unknown node takes the nearest one. A link's length is 1 / its weight, after repeats are added up. Distances are as floats work them out, and a tie may go either way. A small noise gives the fill with the least weighted jumps instead, which puts each border on the weakest links, however far those are from the readings.
 
@@ -44,17 +49,18 @@ With a noise of 0, the readings are returned unchanged, and each unknown node ta
 | `gap()` | The primal score less the dual score. At the chosen strengths, no values score better by more than this. |
 | `parts`, `part_of` | Each part's `nodes`, and a `report` of its `outcome`, `strength`, `primal_score`, `dual_score()`, `gap`, `removed`, `largest_change` and `iterations`. |
 
-An outcome is `:matched_noise`, `:flat` (noise explains all of the part's variation, so it becomes its mean) or `:out_of_iterations`.
+An outcome is `:matched_noise`, `:flat` (noise explains all of the part's variation, so it becomes its mean), `:at_limit` (the cap stopped it short of the noise) or `:out_of_iterations`. The first three count as converged, and keep to the cap. The last may be above it. `largest_change` is the greatest distance between a reading and its cleaned value.
 
 | In `Options` | Default | |
 |-|-|-|
 | `tolerance` | 1e-5 | A part has converged once its gap is at most `tolerance × observed nodes × noise²`. |
-| `noise_tolerance` | 0.01 | How far what's removed may be from the noise, as a fraction of it. |
+| `noise_tolerance` | 0.01 | How far what's removed may be from the noise, as a fraction of it. It's also how far below the cap an `:at_limit` part's largest change may be. It allows nothing above the cap. |
 | `max_iterations` | 100,000 | The most updates for each part, over all the strengths that are tried. |
+| `change_limit` | 6 | The most that a reading may be moved, as a multiple of the noise. It's at least 1, and may be infinite. With a noise of 0 it changes nothing. |
 
 Values can be up to ±1e100, weights from 0 to 1e100, and the noise 0 or from 1e-100 to 1e100, so that squares fit in a float. There can be up to 2^32 nodes and 2^31 links.
 
-On four cores, a picture of 1000 × 1000 takes about 2 s and 330 MB, and one of 3000 × 3000 takes 17 s. Unknown nodes and very wide regions take longer: the smaller picture takes 11 s with 30% unknown, and 23 s with the noise overestimated by 10%.
+On four cores, a picture of 1000 × 1000 takes about 2 s and 330 MB, and one of 3000 × 3000 takes 17 s. Unknown nodes and very wide regions take longer: the smaller picture takes 11 s with 30% unknown, and 23 s with the noise overestimated by 10% and no cap. A part that meets the cap may need a second search for its strength, which takes that last one to about a minute. With a noise of 0 and uneven weights, filling in the two pictures takes about 1.5 s and 30 s.
 
 An update moves flow only one link, so wide regions take many. A part with no cycle, such as a signal, takes a shortcut and usually needs about 100, and a repeated link doesn't count as a cycle. A part that's still going after `1000 + 4 × √nodes` updates, or 200 if it has no cycle, is finished exactly by minimum cuts. So a ring or a narrow strip of 100,000 values needs about 3,000 updates and a second or two. A `max_iterations` that's lower than that start leaves the cuts out.
 
@@ -64,20 +70,23 @@ These hold for every call of `clean` or `clean_best_effort` that returns. They a
 - The parts are exactly the sets of nodes that links of positive weight connect. Parts and regions are in the order of their first nodes.
 - Each cleaned value lies between two values that were observed in its own part. A node is left unknown just if its part has none.
 - A part's values and report depend only on its own readings and links, the noise and the options. In any other graph, a part with the same readings and links in the same order gets the same ones, to the last bit ([proved.stet](proved.stet)).
-- A report's `removed` is the root mean square of what was taken from its part's readings, and its `primal_score` is the score above, for the returned values at the reported strength, with repeated links added up. Both are as floats work them out ([src/scoring.stet](src/scoring.stet)).
+- A report's `removed` is the root mean square of what was taken from its part's readings, its `largest_change` is the most that was taken from any one, and its `primal_score` is the score above, for the returned values at the reported strength, with repeated links added up. All are as floats work them out ([src/scoring.stet](src/scoring.stet)).
 - A report's `gap` is what the package's formula gives for the returned values, at the reported strength, against flows of which none exceeds `strength × weight`. A `:flat` part's flows have no limit, so it has a simpler formula. `gap()` is the sum of the parts' gaps. The proof stops there: it's only tested that those formulas are right, and that a strength is never negative or NaN.
 - A part is reported as converged only if that gap meets the tolerance, and as matching the noise only if `removed` does too. A `:flat` part has one value and an infinite strength, and no more than the noise was removed from it, within `noise_tolerance`.
-- No part takes more than `max_iterations`. If the noise isn't 0, a part is `:out_of_iterations` only when it has used them all and still misses a tolerance.
+- In a part that's reported as converged, no reading was moved by more than `change_limit × noise`.
+- A part is `:at_limit` only if some reading was moved by at least `(1 − noise_tolerance)` of that, and `removed` is below `(1 − noise_tolerance) × noise`.
+- No part takes more than `max_iterations`. If the noise isn't 0, a part is `:out_of_iterations` only when it has used them all and its answer still qualifies as neither `:matched_noise` nor `:at_limit`.
 - With a noise of 0, no observed value is changed.
 - `clean` returns what `clean_best_effort` would if every part converged, and otherwise fails with that answer's gap.
-- Input is refused just if it's outside the limits above, a link names a missing node, a tolerance isn't between 0 and 1, or `max_iterations` is below 1.
+- Input is refused just if it's outside the limits above, a link names a missing node, a tolerance isn't between 0 and 1, `max_iterations` is below 1, or `change_limit` isn't at least 1.
 
 It's also proved that cleaning a part can't loop forever, and that `grid` always ends and never panics, as long as memory lasts. A grid at the limit needs about 50 GB.
 
 ## What's only tested
 - That the gap's formula is the primal score less the dual score, and so a true bound. It's compared with a plain version on graphs of up to 20,000 nodes. The gap is computed in ordinary floats, so it's a bound up to rounding.
 - That answers are within their gap of the best, whether they converged or were cut off. They're compared with a brute-force solver on five nodes, and with a separate one that uses minimum cuts on random graphs, signals, rings and strips of up to 3,000 values, and pictures of up to 18,000 nodes.
-- That it converges, on random graphs, long signals, rings and strips, weights of very different sizes, and pictures of up to a million nodes. It doesn't where floats are too coarse, as when a part has unknown nodes and a reading that's 1e12 times the noise from the rest. So mark a missing reading as `none`, and not with a huge number.
+- That it converges, on random graphs, long signals, rings and strips, weights of very different sizes, small bright features, and pictures of up to a million nodes. It doesn't where floats are too coarse, as when a part has unknown nodes and a reading that's 1e12 times the noise from the rest. So mark a missing reading as `none`, and not with a huge number.
+- That a part which stays well under the cap gets just the answer that it would with no cap.
 - That a `:flat` part's value is its mean, and which values unknown nodes take. With a noise of 0, those are compared with a plain search for the nearest reading.
 - That a link's direction changes nothing, and that repeats give the same answer as one link of their total weight.
 - That `clean` and `clean_best_effort` don't panic, even on extreme numbers. Most indexes, and that no cleaned value is NaN, are checked at run time.

@@ -2,7 +2,7 @@
 //
 // It minimizes half the squared change to the observed values, plus a strength times the weighted
 // sizes of the jumps across links (their total variation). The strength is tuned until what's
-// removed is the size of the noise.
+// removed is the size of the noise, unless that would move some reading too far.
 
 pub module
 
