@@ -31,8 +31,7 @@ fn shuffled(edit rng: random.Rng, values: [F64?], links: [Link]) -> (List<F64?>,
   (moved, renumbered)
 }
 
-test "a signal takes about as many iterations, however its nodes and links are listed" (seed: u32) {
-  set_time_limit(120s)
+fn compare_listings(seed: u32) {
   var rng = random.new(seed)
   (phase, turn, bend) = (6.0 * rng.float(), 1.0 + 3.0 * rng.float(), 1.0 + rng.float())
   signal = List.filled_by(20_000, node => {
@@ -40,9 +39,28 @@ test "a signal takes about as many iterations, however its nodes and links are l
   })
 
   links = denoise.grid([signal.size])
-  usual = iterations_needed(signal, links, 1.0, Options {})
   (moved, renumbered) = shuffled(edit rng, signal, links)
+
+  // A short stretch around a crest varies no more than the noise.
+  levels = signal.filter_map(level => level)
+  mean = levels.sum() / 20_000.0
+  if (levels.sum(level => (level - mean).powi(2)) / 20_000.0).sqrt() <= 1.01 {
+    expect denoise.clean(signal, links, 1.0).parts[0].report?.outcome == :flat
+    expect denoise.clean(moved, renumbered, 1.0).parts[0].report?.outcome == :flat
+    return
+  }
+
+  usual = iterations_needed(signal, links, 1.0, Options {})
   _ = iterations_needed(moved, renumbered, 1.0, Options { max_iterations: usual + 30 })
+}
+
+test "a signal takes about as many iterations, however its nodes and links are listed" (seed: u32) {
+  set_time_limit(120s)
+  compare_listings(seed)
+}
+
+test "a signal that varies less than the noise is flat, however it's listed" {
+  compare_listings(159)
 }
 
 // Five wide levels, under noise of 1.
