@@ -13,6 +13,9 @@ None.
 7. Bad input is refused, and never turned into an answer.
 8. If I'm told that it converged, no reading was moved by more than `change_limit × noise`.
 9. I'm told `:at_limit` only if the gap meets my tolerance and some reading really was moved nearly to the cap.
+10. Every node is in exactly one segment, which is connected and made of whole regions, and what's in another part never changes it.
+11. A segment's value is within the range of its part's readings, and within the cap of each of its own.
+12. No two neighboring segments are left that could be joined.
 
 ## Other rules
 - Links have no direction. Repeated links add up, and give just the answer of one link with their total weight. A link of weight 0 or from a node to itself joins nothing.
@@ -27,3 +30,6 @@ None.
 - A `:flat` part's strength is infinite.
 - A tolerance or a noise that's finer than the floats can resolve, or links so weak that no finite strength removes enough, ends as out of iterations. So can a part with unknown nodes whose readings span more than about 1e10 times the noise, or one whose floats are too coarse to put a change just under the cap. Each uses all of `max_iterations` first.
 - Regions and parts are numbered in the order of their first nodes.
+- A bad `caution` is reported ahead of any other bad input, and is refused even with a noise of 0.
+- Neighbors are compared by the means of their readings, even where a region would keep its cleaned value. Such a region can still be joined, if the joint mean is within the cap.
+- Two neighboring segments can have the same value, as when `caution` is 0.
