@@ -8,7 +8,7 @@ pub module
 
 import ./src/input
 import ./src/link as linking
-import ./src/partition { Partition, cuts_no_link, has_connected_groups, lists_each_node_once }
+import ./src/partition { Partition, has_connected_groups, lists_each_node_once }
 import ./src/parts { CleanedParts, clean_each, is_within_readings, own_items }
 import ./src/parts
 import ./src/tuning
@@ -134,16 +134,7 @@ fn with_regions(take cleaned: CleanedParts, links: [Link]) -> Cleaned {
   claim result.part_of == old cleaned.part_of
 
   values = cleaned.values
-  flat_links = links.filter(link => link.weight > 0.0 and values[link.from] == values[link.to])
-  flats = Partition(values.size, flat_links)
-  prove every a in 0..values.size {
-    every b in 0..values.size {
-      if flats.group_of[a] == flats.group_of[b] { values[a] == values[b] }
-    }
-  } by {
-    groups_are_flat(flats.group_of, flat_links, values, a)
-  }
-
+  flats = Partition.of_equal(values, links)
   Cleaned {
     region_of: flats.group_of,
     regions: flats.groups.map(nodes => Region { value: values[nodes[0]], nodes }),
@@ -151,24 +142,6 @@ fn with_regions(take cleaned: CleanedParts, links: [Link]) -> Cleaned {
     part_of: cleaned.part_of,
     parts: cleaned.parts,
   }
-}
-
-// No flat link runs between the nodes that have this node's value and those that don't.
-proof fn groups_are_flat(group_of: [Size], flat_links: [Link], values: [F64?], node: Int) {
-  require 0 <= node < values.size, values.size == group_of.size, values.size <= 1 << 32
-  require values[node] == values[node], has_connected_groups(group_of, flat_links)
-  require every link in flat_links {
-    0 <= link.from < values.size
-      and 0 <= link.to < values.size
-      and values[link.from] == values[link.to]
-  }
-
-  claim every other in 0..values.size {
-    if group_of[other] == group_of[node] { values[other] == values[node] }
-  }
-
-  side = values.map(value => value == values[node])
-  prove cuts_no_link(side, flat_links)
 }
 
 // The claims above are written in these terms, which are never compiled.

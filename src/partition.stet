@@ -26,6 +26,59 @@ pub fn Partition.new(node_count: Size, links: [Link]) -> Partition {
   number_groups(first_nodes(node_count, links))
 }
 
+// Takes an item for each node, and groups the nodes that links of positive weight connect without a
+// change of item.
+pub fn Partition.of_equal<T: Equal + Copy>(items: [T], links: [Link]) -> Partition {
+  proved require every item in items { item == item }
+
+  spec flat = links.filter(link => link.weight > 0.0 and items.get(link.from) == items.get(link.to))
+
+  claim result.group_of.size == items.size
+  claim every link in flat {
+    result.group_of.get(link.from) == result.group_of.get(link.to)
+  }
+
+  claim has_connected_groups(result.group_of, flat)
+  claim every a in 0..items.size {
+    every b in 0..items.size {
+      if result.group_of[a] == result.group_of[b] { items[a] == items[b] }
+    }
+  }
+
+  flat_links = links.filter(link => link.weight > 0.0 and items[link.from] == items[link.to])
+  flats = Partition(items.size, flat_links)
+  prove every a in 0..items.size {
+    every b in 0..items.size {
+      if flats.group_of[a] == flats.group_of[b] { items[a] == items[b] }
+    }
+  } by {
+    groups_are_flat(flats.group_of, flat_links, items, a)
+  }
+
+  flats
+}
+
+// No flat link runs between the nodes that have this node's item and those that don't.
+proof fn groups_are_flat<T: Equal + Exact>(
+  group_of: [Size],
+  flat_links: [Link],
+  items: [T],
+  node: Int,
+) {
+  require 0 <= node < items.size, items.size == group_of.size, items.size <= 1 << 32
+  require items[node] == items[node], has_connected_groups(group_of, flat_links)
+  require every link in flat_links {
+    0 <= link.from < items.size and 0 <= link.to < items.size and items[link.from] == items[link.to]
+  }
+
+  claim every other in 0..items.size {
+    if group_of[other] == group_of[node] { items[other] == items[node] }
+  }
+
+  side = items.map(item => item == items[node])
+  prove cuts_no_link(side, flat_links)
+}
+
 // Returns the lowest node that each node is connected to.
 fn first_nodes(node_count: Size, links: [Link]) -> List<Size> {
   proved require node_count <= max_nodes

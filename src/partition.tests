@@ -30,3 +30,13 @@ test "two nodes share a group just if a path joins them" (pairs: List<(Node, Nod
     }
   }
 }
+
+test "equal items share a group only if links of positive weight connect them" {
+  links = [(0, 1, 1.0), (1, 2, 1.0), (2, 3, 1.0), (3, 4, 0.0)].map(((from, to, weight)) => Link {
+    from,
+    to,
+    weight,
+  })
+
+  expect Partition.of_equal([7, 7, 5, 7, 7], links).group_of == [0, 0, 1, 2, 3]
+}
