@@ -11,6 +11,7 @@ import ./src/link as linking
 import ./src/partition { Partition, has_connected_groups, lists_each_node_once }
 import ./src/parts { CleanedParts, clean_each, is_within_readings, own_items }
 import ./src/parts
+import ./src/segments { label_each }
 import ./src/tuning
 
 pub type InputError = input.InputError
@@ -142,6 +143,40 @@ fn with_regions(take cleaned: CleanedParts, links: [Link]) -> Cleaned {
     part_of: cleaned.part_of,
     parts: cleaned.parts,
   }
+}
+
+// Connected regions that noise can't tell apart. `observed` is how many readings it has.
+pub data Segment { value: F64?, nodes: List<Size>, observed: Size }
+
+// Segments are in the order of their first nodes, and list their nodes in order.
+pub data Segmented {
+  // What `clean` returns. Its gap and its reports are about its own values, and not those below.
+  cleaned: Cleaned,
+  segments: List<Segment>,
+  segment_of: List<Size>,
+  // Each node's segment's value.
+  values: List<F64?>,
+}
+
+// Cleans as `clean` does, and then gives each region the mean of its readings. One whose mean is
+// further than the cap from one of its readings keeps its cleaned value.
+pub fn segment(
+  values: [F64?],
+  links: [Link],
+  noise: F64,
+  options: Options = Options {},
+) -> Segmented fails InputError | NotConverged {
+  cleaned = clean(values, links, noise, options)
+  partition = Partition.of_groups(cleaned.part_of, cleaned.parts.map(part => part.nodes))
+  joins = links.filter(link => link.weight > 0.0 and link.from != link.to)
+  labeled = label_each(partition, values, cleaned.values, joins, noise, options.change_limit)
+  grouped = Partition.of_equal(labeled.labels, links)
+  segments = grouped.groups.map(nodes => {
+    observed = nodes.count(node => values[node] is not none)
+    Segment { value: labeled.values[nodes[0]], nodes, observed }
+  })
+
+  Segmented { cleaned, segments, segment_of: grouped.group_of, values: labeled.values }
 }
 
 // The claims above are written in these terms, which are never compiled.

@@ -26,6 +26,13 @@ pub fn Partition.new(node_count: Size, links: [Link]) -> Partition {
   number_groups(first_nodes(node_count, links))
 }
 
+// Takes groups that were found before.
+pub fn Partition.of_groups(take group_of: List<Size>, take groups: List<List<Size>>) -> Partition {
+  proved require lists_each_node_once(group_of, groups)
+
+  Partition { group_of, groups }
+}
+
 // Takes an item for each node, and groups the nodes that links of positive weight connect without a
 // change of item.
 pub fn Partition.of_equal<T: Equal + Copy>(items: [T], links: [Link]) -> Partition {

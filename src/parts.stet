@@ -250,7 +250,7 @@ fn fit_part(take readings: List<F64?>, edges: [Edge], noise: F64, options: Optio
 }
 
 // Each node's number within its own part.
-fn positions_in_groups(partition: Partition) -> List<u32> {
+pub fn positions_in_groups(partition: Partition) -> List<u32> {
   claim result.size == partition.group_of.size
   claim every nodes in partition.groups {
     every at, node in nodes { result[node] == at }
@@ -276,7 +276,7 @@ fn positions_in_groups(partition: Partition) -> List<u32> {
   positions
 }
 
-fn edges_by_group(partition: Partition, positions: [u32], links: [Link]) -> List<List<Edge>> {
+pub fn edges_by_group(partition: Partition, positions: [u32], links: [Link]) -> List<List<Edge>> {
   proved require positions.size == partition.group_of.size
   proved require every node, group in partition.group_of {
     positions[node] == position_in(partition.groups[group], node)
