@@ -11,6 +11,7 @@ import ./src/link as linking
 import ./src/partition { Partition, has_connected_groups, lists_each_node_once }
 import ./src/parts { CleanedParts, clean_each, is_within_readings, own_items }
 import ./src/parts
+import ./src/rule { Settings }
 import ./src/segments { label_each }
 import ./src/tuning
 
@@ -158,18 +159,23 @@ pub data Segmented {
   values: List<F64?>,
 }
 
-// Cleans as `clean` does, and then gives each region the mean of its readings. One whose mean is
-// further than the cap from one of its readings keeps its cleaned value.
+// Cleans as `clean` does, and then joins the regions that noise can't tell apart. A greater
+// `caution` joins more readily, and 0 joins nothing. A segment's value is the mean of its readings,
+// but a region that was never joined keeps its cleaned value if that mean is further than the cap
+// from one of them.
 pub fn segment(
   values: [F64?],
   links: [Link],
   noise: F64,
   options: Options = Options {},
+  caution: F64 = 1.0,
 ) -> Segmented fails InputError | NotConverged {
+  input.validate_caution(caution)
   cleaned = clean(values, links, noise, options)
   partition = Partition.of_groups(cleaned.part_of, cleaned.parts.map(part => part.nodes))
   joins = links.filter(link => link.weight > 0.0 and link.from != link.to)
-  labeled = label_each(partition, values, cleaned.values, joins, noise, options.change_limit)
+  settings = Settings { noise, change_limit: options.change_limit, caution }
+  labeled = label_each(partition, values, cleaned.values, joins, settings)
   grouped = Partition.of_equal(labeled.labels, links)
   segments = grouped.groups.map(nodes => {
     observed = nodes.count(node => values[node] is not none)

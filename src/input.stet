@@ -20,6 +20,7 @@ pub type InputError =
   | bad_noise_tolerance
   | bad_max_iterations
   | bad_change_limit
+  | bad_caution
   | too_large
 
 InputError is Shown {
@@ -33,6 +34,7 @@ InputError is Shown {
       :bad_noise_tolerance => "noise_tolerance must be above 0 and below 1"
       :bad_max_iterations => "max_iterations must be at least 1"
       :bad_change_limit => "change_limit must be at least 1, and may be infinite"
+      :bad_caution => "caution must be from 0 to 1e100"
       :too_large => "there can be at most 2^32 nodes and 2^31 links"
     }
   }
@@ -72,4 +74,8 @@ pub fn validate(values: [F64?], links: [Link], noise: F64, options: Options) fai
   if not 0.0 < options.noise_tolerance < 1.0 { fail :bad_noise_tolerance }
   if options.max_iterations < 1 { fail :bad_max_iterations }
   if not options.change_limit >= 1.0 { fail :bad_change_limit }
+}
+
+pub fn validate_caution(caution: F64) fails InputError {
+  if not 0.0 <= caution <= largest { fail :bad_caution }
 }

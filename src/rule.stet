@@ -2,7 +2,7 @@
 
 import ./tally { Tally }
 
-// What the caller chose. The noise is positive.
+// What the caller chose.
 pub data Settings { noise: F64, change_limit: F64, caution: F64 }
 
 pub type Rule {
@@ -15,7 +15,7 @@ pub type Rule {
   least_bar: F64,
 }
 
-// The count and the weight are those of the whole part.
+// The count and the weight are those of the whole part. The noise can't be 0.
 pub fn Rule.new(settings: Settings, observed_count: Size, total_weight: F64) -> Rule {
   Settings { noise, change_limit, caution } = settings
   Rule {

@@ -1,10 +1,14 @@
-// Turns the regions of each part into segments. A part is taken alone, so none can affect another.
+// Joins the regions of each part into segments. A part is taken alone, so none can affect another.
 
 import parallel
+import ./joining { join_all }
 import ./link { Link }
 import ./partition { Partition }
 import ./parts { edges_by_group, positions_in_groups }
+import ./pools { Pools, borders_between }
 import ./problem { Edge }
+import ./repeats
+import ./rule { Rule, Settings }
 import ./tally { Tally }
 
 // Each node's label and value. Two nodes of a part have the same label if they're in one segment.
@@ -17,15 +21,14 @@ pub fn label_each(
   readings: [F64?],
   levels: [F64?],
   links: [Link],
-  noise: F64,
-  change_limit: F64,
+  settings: Settings,
 ) -> Labeled {
   positions = positions_in_groups(parts)
   edges = edges_by_group(parts, positions, links)
   labeled = parallel.filled_by(parts.groups.size, part => {
     own_readings = parts.groups[part].map(node => readings[node])
     own_levels = parts.groups[part].map(node => levels[node])
-    label_part(own_readings, own_levels, edges[part], noise, change_limit)
+    label_part(own_readings, own_levels, edges[part], settings)
   })
 
   Labeled {
@@ -38,28 +41,31 @@ pub fn label_each(
   }
 }
 
-fn label_part(
-  readings: [F64?],
-  levels: [F64?],
-  edges: [Edge],
-  noise: F64,
-  change_limit: F64,
-) -> Labeled {
-  links = edges.map(edge => Link { from: edge.from, to: edge.to, weight: edge.weight })
+fn label_part(readings: [F64?], levels: [F64?], edges: [Edge], settings: Settings) -> Labeled {
+  sums = repeats.merged(edges, readings.size)
+  links = sums.map(edge => Link { from: edge.from, to: edge.to, weight: edge.weight })
   regions = Partition.of_equal(levels, links)
-  if noise == 0.0 or readings.all(reading => reading is none) {
+  observed_count = readings.count(reading => reading is not none)
+  if settings.noise == 0.0 or observed_count == 0 {
     return Labeled { labels: regions.group_of, values: levels }
   }
 
-  cap = change_limit * noise
   tallies = regions.groups.map(nodes => {
     Tally.of_nodes(nodes, readings) else panic("a region that has a value has a reading")
   })
 
-  values = List.filled_by(levels.size, node => {
-    tally = tallies[regions.group_of[node]]
-    if tally.reach() <= cap { some(tally.mean()) } else { levels[node] }
+  rule = Rule(settings, observed_count, sums.sum(edge => edge.weight))
+  var pools = Pools(rule, tallies)
+  join_all(edit pools, borders_between(regions.group_of, sums))
+
+  roots = pools.roots()
+  labels = regions.group_of.map(region => roots[region])
+
+  // A join needs a mean that's allowed, so only a region that was never joined can lack one.
+  values = List.filled_by(labels.size, node => {
+    tally = pools.tallies[labels[node]]
+    if rule.allows_mean(tally) { some(tally.mean()) } else { levels[node] }
   })
 
-  Labeled { labels: regions.group_of, values }
+  Labeled { labels, values }
 }

@@ -28,7 +28,7 @@ test "a segment has the mean of its readings, where cleaning took contrast away"
 }
 
 test "a spike comes back at its full height, unless cleaning lost it" {
-  kept = denoise.segment(spike(), denoise.grid([101]), 1.0)
+  kept = denoise.segment(spike(), denoise.grid([101]), 1.0, caution: each(1.0, 100.0))
   expect has_levels(kept, [0.0, 10.0, 0.0])
   expect kept.cleaned.values[50] is some(peak) and peak.is_near(4.0, 0.06)
 
@@ -53,7 +53,7 @@ test "a region whose mean is too far from a reading keeps its cleaned value" {
 
 test "with no noise, the segments are just the regions" {
   options = Options { change_limit: each(6.0, F64.infinity()) }
-  segmented = denoise.segment(signal([0.1, 0.1, 0.1, 0.2]), denoise.grid([4]), 0.0, options)
+  segmented = denoise.segment(signal([0.1, 0.1, 0.1, 0.2]), denoise.grid([4]), 0.0, options, 100.0)
   expect segmented.segments.map(segment => segment.value) == [0.1, 0.2]
   expect segmented.segment_of == [0, 0, 0, 1]
 }
@@ -74,4 +74,55 @@ test "it fails as clean does" {
   expect denoise.segment(spike(), links, 1.0, Options {
     max_iterations: 1,
   }) fails denoise.NotConverged { max_iterations: 1, .. }
+}
+
+test "a caution that isn't from 0 to 1e100 is refused, before any cleaning" {
+  (links, noise) = (denoise.grid([101]), each(0.0, 1.0))
+  bad = each(-1.0, F64.nan(), F64.infinity(), 1.1e100)
+  expect denoise.segment(
+    spike(),
+    links,
+    noise,
+    Options { max_iterations: 1 },
+    bad,
+  ) fails denoise.InputError.bad_caution
+  expect denoise.segment(spike(), links, noise, caution: each(0.0, 1e100)) succeeds
+}
+
+expect "{denoise.InputError.bad_caution}" == "caution must be from 0 to 1e100"
+
+// Four readings at each level.
+fn steps(levels: [F64]) -> List<F64?> { levels.flat_map(level => List.filled(4, some(level))) }
+
+test "a step is joined just if its contrast is below its bar" {
+  links = denoise.grid([8])
+  expect has_levels(denoise.segment(steps([0.0, 2.3]), links, 1.0), [1.15])
+  expect has_levels(denoise.segment(steps([0.0, 2.35]), links, 1.0), [0.0, 2.35])
+  cautious = denoise.segment(steps([0.0, 2.3]), links, 1.0, caution: each(0.9, 0.0))
+  expect has_levels(cautious, [0.0, 2.3])
+}
+
+test "each part has its own bar" {
+  links = denoise.grid([18]).filter(link => link.to != 8 and link.to != 16)
+  segmented = denoise.segment(steps([0.0, 2.3, 0.0, 2.35]) + [none, none], links, 1.0)
+  expect has_levels(segmented, [1.15, 0.0, 2.35]) and segmented.segments.size == 4
+  expect segmented.segments[3] == denoise.Segment { value: none, nodes: [16, 17], observed: 0 }
+}
+
+test "the bar depends on the border's share of the weights, in which a loop doesn't count" {
+  var links = denoise.grid([8])
+  links[3].weight = 0.5
+  scale = each(1.0, 1000.0)
+  scaled = links.map(link => Link { ..link, weight: link.weight * scale })
+  expect has_levels(denoise.segment(steps([0.0, 2.3]), scaled, 1.0), [0.0, 2.3])
+
+  links += [Link { from: 4, to: 3, weight: 0.5 }, Link { from: 2, to: 2, weight: 100.0 }]
+  expect has_levels(denoise.segment(steps([0.0, 2.3]), links, 1.0), [1.15])
+}
+
+test "the pair with the lower ratio goes first, and then the other is judged anew" {
+  (readings, links) = (steps([0.0, 2.2, 4.2]), denoise.grid([12]))
+  segmented = denoise.segment(readings, links, 1.0)
+  expect segmented.cleaned.regions.size == 3 and has_levels(segmented, [0.0, 3.2])
+  expect has_levels(denoise.segment(readings.reversed(), links, 1.0), [3.2, 0.0])
 }

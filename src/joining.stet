@@ -1,0 +1,83 @@
+// Joins neighboring pools until none can be joined, with the lowest ratios first.
+
+import ./pools { Pools, borders_between }
+import ./problem { Edge }
+
+// `edges` are the borders between the regions.
+pub fn join_all(edit pools: Pools, edges: [Edge]) {
+  loop {
+    borders = borders_between(pools.roots(), edges)
+    is_settled = borders.all(border => {
+      not pools.rule.can_join(pools.tallies[border.from], pools.tallies[border.to], border.weight)
+    })
+
+    // Only this decides when to stop, so a round is free to overlook a pair.
+    if is_settled { return }
+    var round = Round(edit pools, borders)
+    round.drain(edit pools)
+  }
+}
+
+// Two pools that could be joined when they were ranked. The time is the count of joins until then.
+data Pair { ratio: F64, a: u32, b: u32, time: u32 }
+
+fn goes_first(one: Pair, other: Pair) -> Bool { one.ratio < other.ratio }
+
+// What a round knows of one pool.
+data Place {
+  // The weight of the border with each neighbor. It's empty once the pool has been absorbed.
+  borders: Map<u32, F64> = Map(),
+  // When all of its pairs were last ranked, which replaced any older ones.
+  ranked_at: u32 = 0,
+}
+
+type Round { places: List<Place>, queue: Heap<Pair> = Heap(), time: u32 = 0 }
+
+fn Round.new(edit pools: Pools, borders: [Edge]) -> Round {
+  var round = Round { places: List.filled(pools.tallies.size, Place {}) }
+  for border in borders {
+    round.places[border.from].borders[border.to] = border.weight
+    round.places[border.to].borders[border.from] = border.weight
+    round.rank(edit pools, border.from, border.to)
+  }
+
+  round
+}
+
+// Queues two pools if they're neighbors that can be joined.
+fn Round.rank(edit self, edit pools: Pools, a: u32, b: u32) {
+  border = @places[a].borders.get(b) else return
+  (one, other) = (pools.tally(a), pools.tally(b))
+  if pools.rule.can_join(one, other, border) {
+    @queue.push(Pair { ratio: pools.rule.ratio(one, other, border), a, b, time: @time }, goes_first)
+  }
+}
+
+fn Round.drain(edit self, edit pools: Pools) {
+  while @queue.pop(goes_first) is some(pair) {
+    Pair { a, b, time, .. } = pair
+    if time < max(@places[a].ranked_at, @places[b].ranked_at) { continue }
+    border = @places[a].borders.get(b) else continue
+    if not pools.join(a, b, border) { continue }
+
+    // Moving the fewer borders keeps any one of them from being moved many times.
+    is_a_kept = @places[a].borders.size >= @places[b].borders.size
+    (kept, absorbed) = if is_a_kept { (a, b) } else { (b, a) }
+    @absorb(edit pools, kept, absorbed)
+  }
+}
+
+// Hands one pool's borders over to another that it was just joined with.
+fn Round.absorb(edit self, edit pools: Pools, kept: u32, absorbed: u32) {
+  @time += 1
+  moved = replace(edit @places[absorbed].borders, Map())
+  for neighbor, weight in moved {
+    @places[neighbor].borders.swap_remove(absorbed)
+    if neighbor == kept { continue }
+    @places[neighbor].borders.get_or_insert(kept, 0.0) += weight
+    @places[kept].borders.get_or_insert(neighbor, 0.0) += weight
+  }
+
+  @places[kept].ranked_at = @time
+  for neighbor in @places[kept].borders.keys() { @rank(edit pools, kept, neighbor) }
+}
