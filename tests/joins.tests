@@ -1,0 +1,100 @@
+// Drawn graphs, whose segments are compared with the plain model's and with each other's.
+
+import denoise { Link, Options }
+import random
+import ./plain_joining { Scene }
+
+// A signal or a picture with some links cut and some added, so that it may have several parts. The
+// noise is often understated, which leaves many regions to join.
+fn drawn_scene(edit rng: random.Rng) -> Scene {
+  (width, height) = [(1, 5), (1, 30), (3, 10), (5, 6)][rng.below(4)]
+  node_count = width * height
+  var links = denoise.grid([width, height])
+  for _ in 0..rng.below(node_count) {
+    links.push(Link { from: rng.below(node_count), to: rng.below(node_count) })
+  }
+
+  (spread, cut_share) = ([0.0, 1.0, 5.0][rng.below(3)], [0.0, 0.4][rng.below(2)])
+  for edit link in links {
+    link.weight = if rng.chance(cut_share) { 0.0 } else { (spread * rng.normal()).exp() }
+  }
+
+  unknown_share = [0.0, 0.3][rng.below(2)]
+  var readings = List<F64?>(), level = 0.0
+  for _ in 0..node_count {
+    if rng.chance(0.2) { level = 3.0 * rng.normal() }
+    readings.push(if rng.chance(unknown_share) { none } else { level + rng.normal() })
+  }
+
+  Scene {
+    readings,
+    links,
+    noise: 0.3 + 0.8 * rng.float(),
+    options: Options { change_limit: [1.0, 1.5, 3.0, 6.0, F64.infinity()][rng.below(5)] },
+    caution: [0.0, 0.3, 1.0, 1.0, 10.0, 1e100][rng.below(6)],
+  }
+}
+
+test "a small graph is joined just as the plain model joins it" (seed: u32) {
+  var rng = random.new(seed)
+  scene = drawn_scene(edit rng)
+  segmented = scene.segmented()
+  expect segmented.cleaned == denoise.clean(scene.readings, scene.links, scene.noise, scene.options)
+  expect segmented.segment_of == scene.segments_in_exact_order(segmented.cleaned)
+  scene.expect_rules(segmented)
+}
+
+test "each part gets just the segments that it would alone" (seed: u32) {
+  var rng = random.new(seed)
+  scene = drawn_scene(edit rng)
+  together = scene.segmented()
+  for part in together.cleaned.parts {
+    links = scene.links.filter_map(link => {
+      (from, to) = (try part.nodes.find(link.from), try part.nodes.find(link.to))
+      some(Link { from, to, weight: link.weight })
+    })
+
+    alone = Scene { ..scene, readings: part.nodes.map(node => scene.readings[node]), links }
+    expect together.segments.filter(segment => part.nodes.has(segment.nodes[0]))
+      == alone.segmented().segments.map(segment => {
+        denoise.Segment { ..segment, nodes: segment.nodes.map(node => part.nodes[node]) }
+      })
+  }
+}
+
+test "nothing changes if links are turned around, or idle ones are added" (seed: u32) {
+  var rng = random.new(seed)
+  scene = drawn_scene(edit rng)
+  links = scene.links.map(link => Link { from: link.to, to: link.from, weight: link.weight })
+    + [Link { from: 1, to: 1, weight: 50.0 }, Link { from: 0, to: 4, weight: 0.0 }]
+  expect Scene { ..scene, links }.segmented() == scene.segmented()
+}
+
+const extremes = [5e-324, 1e-100, 1e-9, 1.0, 3.0, 1e17, 1e100]
+
+type Extreme = Int where 0 <= it < extremes.size
+type Node = Int where 0 <= it < 4
+
+test "the most extreme numbers keep to the rules" (
+  picks: [(Extreme, Bool)?; 4],
+  pairs: List<(Node, Node, Extreme)>,
+  noise_pick: Extreme,
+  caution_pick: Extreme,
+) {
+  scene = Scene {
+    readings: picks.map(pick => {
+      pick.map(((at, is_negated)) => extremes[at] * [1.0, -1.0][Int(is_negated)])
+    }),
+    links: pairs.map(((from, to, at)) => Link { from, to, weight: extremes[at] }),
+    noise: extremes[max(noise_pick, 1)],
+    options: Options { max_iterations: 500, change_limit: each(1.0, 6.0, F64.infinity()) },
+    caution: extremes[caution_pick],
+  }
+
+  if denoise.clean_best_effort(scene.readings, scene.links, scene.noise, scene.options)
+      .is_converged() {
+    scene.expect_rules(scene.segmented())
+  } else {
+    expect scene.segmented() fails denoise.NotConverged { .. }
+  }
+}
