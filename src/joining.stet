@@ -1,7 +1,18 @@
 // Joins neighboring pools until none can be joined, with the lowest ratios first.
+//
+// A join changes the ratio of every pair that the pool is in. If it has few neighbors they're all
+// ranked again, and the order is exact. That would take quadratic time for a crowded pool, such as
+// a picture's ground, so its old ranks stand until it has grown by an eighth.
 
 import ./pools { Pools, borders_between }
 import ./problem { Edge }
+
+// A pool with more neighbors than this is crowded.
+const few_neighbors = 32
+
+// A pair whose ratio has risen by more than this while it was queued is queued again. With no
+// leeway, each of many equal specks would be queued again after every join.
+const leeway = 0.01
 
 // `edges` are the borders between the regions.
 pub fn join_all(edit pools: Pools, edges: [Edge]) {
@@ -29,12 +40,14 @@ data Place {
   borders: Map<u32, F64> = Map(),
   // When all of its pairs were last ranked, which replaced any older ones.
   ranked_at: u32 = 0,
+  // How many readings it had then.
+  ranked_count: Size,
 }
 
 type Round { places: List<Place>, queue: Heap<Pair> = Heap(), time: u32 = 0 }
 
 fn Round.new(edit pools: Pools, borders: [Edge]) -> Round {
-  var round = Round { places: List.filled(pools.tallies.size, Place {}) }
+  var round = Round { places: pools.tallies.map(tally => Place { ranked_count: tally.count }) }
   for border in borders {
     round.places[border.from].borders[border.to] = border.weight
     round.places[border.to].borders[border.from] = border.weight
@@ -55,9 +68,15 @@ fn Round.rank(edit self, edit pools: Pools, a: u32, b: u32) {
 
 fn Round.drain(edit self, edit pools: Pools) {
   while @queue.pop(goes_first) is some(pair) {
-    Pair { a, b, time, .. } = pair
+    Pair { ratio, a, b, time } = pair
     if time < max(@places[a].ranked_at, @places[b].ranked_at) { continue }
     border = @places[a].borders.get(b) else continue
+    (one, other) = (pools.tally(a), pools.tally(b))
+    if pools.rule.ratio(one, other, border) > ratio + leeway {
+      @rank(edit pools, a, b)
+      continue
+    }
+
     if not pools.join(a, b, border) { continue }
 
     // Moving the fewer borders keeps any one of them from being moved many times.
@@ -78,6 +97,12 @@ fn Round.absorb(edit self, edit pools: Pools, kept: u32, absorbed: u32) {
     @places[kept].borders.get_or_insert(neighbor, 0.0) += weight
   }
 
-  @places[kept].ranked_at = @time
-  for neighbor in @places[kept].borders.keys() { @rank(edit pools, kept, neighbor) }
+  count = pools.tally(kept).count
+  edit place = @places[kept]
+  if place.borders.size <= few_neighbors or count > place.ranked_count + place.ranked_count / 8 {
+    (place.ranked_at, place.ranked_count) = (@time, count)
+    for neighbor in place.borders.keys() { @rank(edit pools, kept, neighbor) }
+  } else {
+    for neighbor, _ in moved { @rank(edit pools, kept, neighbor) }
+  }
 }

@@ -70,6 +70,34 @@ test "nothing changes if links are turned around, or idle ones are added" (seed:
   expect Scene { ..scene, links }.segmented() == scene.segmented()
 }
 
+// A star, whose middle is crowded, or a picture with specks, whose ground is.
+fn crowded_scene(edit rng: random.Rng) -> Scene {
+  is_star = rng.chance(0.5)
+  links = if is_star {
+    List.filled_by(399, leaf => Link { from: leaf + 1, to: 0 })
+  } else {
+    denoise.grid([20, 20])
+  }
+
+  (deviation, height) = ([0.0, 1.0][rng.below(2)], 8.0 * rng.float())
+  var readings = List<F64?>()
+  for _ in 0..400 {
+    speck = if rng.chance(0.3) { height + rng.normal() } else { 0.0 }
+    readings.push(speck + deviation * rng.normal())
+  }
+
+  options = Options { change_limit: [3.0, 6.0, F64.infinity()][rng.below(3)] }
+  Scene { readings, links, noise: 0.5 + 0.5 * rng.float(), options, caution: 2.0 * rng.float() }
+}
+
+test "the rules hold where the order is approximate" (seed: u32) {
+  var rng = random.new(seed)
+  scene = crowded_scene(edit rng)
+  segmented = scene.segmented()
+  scene.expect_rules(segmented)
+  expect scene.segmented() == segmented
+}
+
 const extremes = [5e-324, 1e-100, 1e-9, 1.0, 3.0, 1e17, 1e100]
 
 type Extreme = Int where 0 <= it < extremes.size

@@ -35,7 +35,9 @@ fn Scene.neighbors(self, cleaned: Cleaned, group_of: [Size]) -> List<Neighbors> 
     if link.from == link.to or link.weight == 0.0 { continue }
     (part, a, b) = (cleaned.part_of[link.from], group_of[link.from], group_of[link.to])
     totals[part] += link.weight
-    if a != b { borders.get_or_insert((part, min(a, b), max(a, b)), 0.0) += link.weight }
+    if a != b {
+      borders.get_or_insert((part, min(a, b), max(a, b)), 0.0) += link.weight
+    }
   }
 
   var readings = List.filled(group_of.size, List<F64>())
@@ -57,9 +59,8 @@ fn Scene.neighbors(self, cleaned: Cleaned, group_of: [Size]) -> List<Neighbors> 
 pub fn Scene.segments_in_exact_order(self, cleaned: Cleaned) -> List<Size> {
   var group_of = copy cleaned.region_of
   loop {
-    pairs = @neighbors(cleaned, group_of).filter(pair => {
-      pair.contrast < pair.bar and pair.reach <= @cap()
-    })
+    pairs = @neighbors(cleaned, group_of)
+      .filter(pair => { pair.contrast < pair.bar and pair.reach <= @cap() })
 
     best = pairs.min_by(pair => pair.contrast / pair.bar) else break
     group_of = group_of.map(group => if group == best.b { best.a } else { group })

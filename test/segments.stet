@@ -1,0 +1,52 @@
+// Segments inputs of a real size, and says how long each took.
+
+import denoise
+import random
+
+data Wrong { name: Text, what: Text }
+
+Wrong is Shown {
+  fn text(self) -> Text { "{@name}: {@what}" }
+}
+
+const side = 1000
+
+// Joining takes a few seconds at most. Ranking all of a crowded segment's pairs after each join
+// would take many minutes.
+const allowed_time = 60s
+
+fn try_out(name: Str, values: [F64?], noise: F64, least_regions: Size, most_segments: Size) {
+  links = denoise.grid([side, side])
+  start = Clock.monotonic()
+  segmented = denoise.segment(values, links, noise)
+  elapsed = Clock.monotonic() - start
+
+  (regions, segments) = (segmented.cleaned.regions.size, segmented.segments.size)
+  what = "{regions} regions became {segments} segments, in {elapsed}"
+  Console.print("{name}: {what}")
+  if regions < least_regions or segments > most_segments or elapsed > allowed_time {
+    fail Wrong { name, what }
+  }
+}
+
+fn picture(deviation: F64, truth: fn(Int, Int) -> F64) -> List<F64?> {
+  var rng = random.new(3), values = List<F64?>()
+  for node in 0..side * side {
+    values.push(truth(node % side, node / side) + deviation * rng.normal())
+  }
+
+  values
+}
+
+fn is_speck(x: Int, y: Int) -> Bool { x % 4 == 1 and y % 5 == 1 }
+
+fn main() {
+  disc = picture(1.0, (x, y) => if F64(x - 500).hypot(F64(y - 500)) < 333.0 { 5.0 } else { 0.0 })
+  try_out("a disc, with the noise 20% low", disc, 0.8, 200_000, 20)
+
+  faint = picture(0.0, (x, y) => if is_speck(x, y) { 5.0 } else { 0.0 })
+  try_out("50,000 equal specks that can all be joined", faint, 1.0, 50_001, 1)
+
+  bright = picture(1.0, (x, y) => if is_speck(x, y) { 12.0 } else { 0.0 })
+  try_out("50,000 bright specks on a noisy ground", bright, 1.0, 50_001, 50_001)
+}
