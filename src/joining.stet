@@ -38,10 +38,14 @@ fn goes_first(one: Pair, other: Pair) -> Bool { one.ratio < other.ratio }
 data Place {
   // The weight of the border with each neighbor. It's empty once the pool has been absorbed.
   borders: Map<u32, F64> = Map(),
-  // When all of its pairs were last ranked, which replaced any older ones.
+  // When all of its pairs were last ranked, or it was absorbed. Older pairs no longer count.
   ranked_at: u32 = 0,
   // How many readings it had then.
   ranked_count: Size,
+}
+
+fn Pair.is_current(self, places: [Place]) -> Bool {
+  @time >= max(places[@a].ranked_at, places[@b].ranked_at)
 }
 
 type Round { places: List<Place>, queue: Heap<Pair> = Heap(), time: u32 = 0 }
@@ -67,9 +71,16 @@ fn Round.rank(edit self, edit pools: Pools, a: u32, b: u32) {
 }
 
 fn Round.drain(edit self, edit pools: Pools) {
+  var cleared_at = @time
   while @queue.pop(goes_first) is some(pair) {
-    Pair { ratio, a, b, time } = pair
-    if time < max(@places[a].ranked_at, @places[b].ranked_at) { continue }
+    // Most pairs are replaced before their turn, and it's far faster to drop many than to pop each.
+    if @time - cleared_at > @queue.size / 16 {
+      @queue.retain(queued => queued.is_current(@places), goes_first)
+      cleared_at = @time
+    }
+
+    Pair { ratio, a, b, .. } = pair
+    if not pair.is_current(@places) { continue }
     border = @places[a].borders.get(b) else continue
     (one, other) = (pools.tally(a), pools.tally(b))
     if pools.rule.ratio(one, other, border) > ratio + leeway {
@@ -89,6 +100,7 @@ fn Round.drain(edit self, edit pools: Pools) {
 // Hands one pool's borders over to another that it was just joined with.
 fn Round.absorb(edit self, edit pools: Pools, kept: u32, absorbed: u32) {
   @time += 1
+  @places[absorbed].ranked_at = @time
   moved = replace(edit @places[absorbed].borders, Map())
   for neighbor, weight in moved {
     @places[neighbor].borders.swap_remove(absorbed)
