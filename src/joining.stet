@@ -25,7 +25,11 @@ pub fn join_all(edit pools: Pools, edges: [Edge]) {
     // Only this decides when to stop, so a round is free to overlook a pair.
     if is_settled { return }
     var round = Round(edit pools, borders)
-    round.drain(edit pools)
+    near_misses = round.near_misses(pools, borders)
+    while not round.queue.is_empty() {
+      round.drain(edit pools)
+      for border in near_misses { round.rank(edit pools, border.from, border.to) }
+    }
   }
 }
 
@@ -59,6 +63,25 @@ fn Round.new(edit pools: Pools, borders: [Edge]) -> Round {
   }
 
   round
+}
+
+fn Place.is_crowded(self) -> Bool { @borders.size > few_neighbors }
+
+// Each speck that a crowded pool absorbs can move its mean just enough to reach one more. Watching
+// the borders that are nearest to being joined saves a whole round for each.
+fn Round.near_misses(self, pools: Pools, borders: [Edge]) -> List<Edge> {
+  var misses = List<(F64, Edge)>()
+  for border in borders {
+    if not (@places[border.from].is_crowded() or @places[border.to].is_crowded()) { continue }
+    (one, other) = (pools.tallies[border.from], pools.tallies[border.to])
+    if not pools.rule.can_join(one, other, border.weight) {
+      misses.push((pools.rule.miss(one, other, border.weight), border))
+    }
+  }
+
+  // This many makes the watching cost about as much as the rounds that remain.
+  misses.sort_by(((miss, _)) => miss)
+  misses.first_items(4 * borders.size.isqrt()).map(((_, border)) => border)
 }
 
 // Queues two pools if they're neighbors that can be joined.
@@ -111,7 +134,7 @@ fn Round.absorb(edit self, edit pools: Pools, kept: u32, absorbed: u32) {
 
   count = pools.tally(kept).count
   edit place = @places[kept]
-  if place.borders.size <= few_neighbors or count > place.ranked_count + place.ranked_count / 8 {
+  if not place.is_crowded() or count > place.ranked_count + place.ranked_count / 8 {
     (place.ranked_at, place.ranked_count) = (@time, count)
     for neighbor in place.borders.keys() { @rank(edit pools, kept, neighbor) }
   } else {

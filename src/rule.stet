@@ -47,3 +47,8 @@ pub fn Rule.can_join(self, a: Tally, b: Tally, border: F64) -> Bool {
 
 // Of the pairs that can be joined, those with a lower ratio go first.
 pub fn Rule.ratio(self, a: Tally, b: Tally, border: F64) -> F64 { @contrast(a, b) / @bar(border) }
+
+// How far a pair is from being allowed, where 1 is only just. It's only used as a hint.
+pub fn Rule.miss(self, a: Tally, b: Tally, border: F64) -> F64 {
+  max(@ratio(a, b, border).sqrt(), a.plus(b).reach() / @cap)
+}

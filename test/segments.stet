@@ -1,6 +1,6 @@
 // Segments inputs of a real size, and says how long each took.
 
-import denoise
+import denoise { Options }
 import random
 
 data Wrong { name: Text, what: Text }
@@ -15,10 +15,17 @@ const side = 1000
 // would take many minutes.
 const allowed_time = 60s
 
-fn try_out(name: Str, values: [F64?], noise: F64, least_regions: Size, most_segments: Size) {
+fn try_out(
+  name: Str,
+  values: [F64?],
+  noise: F64,
+  least_regions: Size,
+  most_segments: Size,
+  options: Options = Options {},
+) {
   links = denoise.grid([side, side])
   start = Clock.monotonic()
-  segmented = denoise.segment(values, links, noise)
+  segmented = denoise.segment(values, links, noise, options)
   elapsed = Clock.monotonic() - start
 
   (regions, segments) = (segmented.cleaned.regions.size, segmented.segments.size)
@@ -40,6 +47,25 @@ fn picture(deviation: F64, truth: fn(Int, Int) -> F64) -> List<F64?> {
 
 fn is_speck(x: Int, y: Int) -> Bool { x % 4 == 1 and y % 5 == 1 }
 
+// Specks of one and two pixels, each of which is in reach of the ground only once all the earlier
+// ones have been joined to it.
+fn chain_of_specks() -> List<F64?> {
+  var values = List<F64?>.filled(side * side, 0.0)
+  (count, total_weight) = (F64(values.size), F64(2 * side * (side - 1)))
+  var ground = count - 75_000.0, ground_sum = 0.0
+  for speck in 0..50_000 {
+    size = 1 + speck % 2
+    bar = 3.0 * count.ln() + 4.0 * count * F64(2 * size + 2) / total_weight
+    height = ground_sum / ground + (bar * (1.0 / ground + 1.0 / F64(size))).sqrt() - 1e-7
+    start = (1 + speck / 240 * 4) * side + 1 + speck % 240 * 4
+    for node in start..start + size { values[node] = height }
+    ground += F64(size)
+    ground_sum += F64(size) * height
+  }
+
+  values
+}
+
 fn main() {
   disc = picture(1.0, (x, y) => if F64(x - 500).hypot(F64(y - 500)) < 333.0 { 5.0 } else { 0.0 })
   try_out("a disc, with the noise 20% low", disc, 0.8, 200_000, 20)
@@ -49,4 +75,14 @@ fn main() {
 
   bright = picture(1.0, (x, y) => if is_speck(x, y) { 12.0 } else { 0.0 })
   try_out("50,000 bright specks on a noisy ground", bright, 1.0, 50_001, 50_001)
+
+  unlimited = Options { change_limit: F64.infinity() }
+  try_out(
+    "50,000 specks that can only be joined in turn",
+    chain_of_specks(),
+    1.0,
+    50_001,
+    1,
+    unlimited,
+  )
 }
