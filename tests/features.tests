@@ -1,0 +1,39 @@
+// A noisy picture with three features, of which `segment` should find just those.
+
+import denoise
+import random
+import ./plain_joining { Scene }
+
+// The ground, a square, a disc and a spot, in the order of their first nodes.
+const true_levels = [0.0, 3.0, -2.0, 10.0]
+
+fn feature_at(node: Int) -> Size {
+  (x, y) = (node % 256, node / 256)
+  if 30 <= x <= 109 and 30 <= y <= 109 {
+    1
+  } else if F64(x - 180).hypot(F64(y - 170)) <= 30.0 {
+    2
+  } else if 60 <= x <= 62 and 200 <= y <= 202 {
+    3
+  } else {
+    0
+  }
+}
+
+test "a noisy picture has just its true segments, at their true levels" {
+  set_time_limit(120s)
+  var rng = random.new(1), readings = List<F64?>()
+  for node in 0..256 * 256 { readings.push(true_levels[feature_at(node)] + rng.normal()) }
+  scene = Scene { readings, links: denoise.grid([256, 256]), noise: each(0.9, 1.0, 1.05) }
+  segmented = scene.segmented()
+  expect segmented.segments.size == 4
+  for feature, segment in segmented.segments {
+    tolerance = if feature == 3 { 1.5 } else { 0.1 }
+    expect segment.value is some(level) and level.is_near(true_levels[feature], tolerance)
+  }
+
+  var right = 0
+  for node, segment in segmented.segment_of { right += Int(segment == feature_at(node)) }
+  expect F64(right) >= 0.995 * F64(readings.size)
+  scene.expect_rules(segmented)
+}
