@@ -16,6 +16,8 @@ const leeway = 0.01
 
 // `edges` are the borders between the regions.
 pub fn join_all(edit pools: Pools, edges: [Edge]) {
+  claim identical(pools.rule, old pools.rule) and identical(pools.regions, old pools.regions)
+
   loop {
     borders = borders_between(pools.roots(), edges)
     is_settled = borders.all(border => {

@@ -9,11 +9,34 @@ import ./tally { Tally }
 
 // A pool is one or more regions, and any of their numbers stands for it. Its tally is kept at the
 // lowest, which is its root.
-pub type Pools { pub readonly rule: Rule, sets: UnionFind, pub readonly tallies: List<Tally> }
+pub type Pools {
+  pub readonly rule: Rule,
+  // Each region's own tally.
+  pub readonly regions: List<Tally>,
+  sets: UnionFind,
+  pub readonly tallies: List<Tally>,
+}
+  claim @tallies.size == @regions.size
+  claim every tally in @tallies {
+    tally.low <= tally.high
+      and (any own in @regions { own.low <= tally.low })
+      and any own in @regions { tally.high <= own.high }
+  }
+
+  // A pool covers its regions' readings, and its mean is allowed unless it's just one region.
+  claim every region, own in @regions {
+    root = @sets.smallest_in_set(region)
+    @tallies.get(root) is some(pooled)
+      and pooled.low <= own.low
+      and own.high <= pooled.high
+      and (root == region or @rule.allows_mean(pooled))
+  }
 
 // Each region starts as a pool of its own.
 pub fn Pools.new(rule: Rule, regions: [Tally]) -> Pools {
-  Pools { rule, sets: UnionFind.new(), tallies: regions }
+  require every own in regions { own.low <= own.high }
+
+  Pools { rule, regions, sets: UnionFind.new(), tallies: regions }
 }
 
 // The root of each region's pool.

@@ -38,7 +38,17 @@ fn Rule.bar(self, border: F64) -> F64 {
 }
 
 // Whether the mean is within the cap of every reading.
-pub fn Rule.allows_mean(self, tally: Tally) -> Bool { tally.reach() <= @cap }
+pub fn Rule.allows_mean(self, tally: Tally) -> Bool {
+  claim if result and tally.low <= tally.high { tally.low <= tally.mean() <= tally.high }
+
+  tally.reach() <= @cap
+}
+
+pub proof fn mean_is_within_cap(rule: Rule, tally: Tally, reading: F64) {
+  claim if rule.allows_mean(tally) and tally.low <= reading <= tally.high {
+    (tally.mean() - reading).abs() <= rule.cap
+  }
+}
 
 // `border` is the sum of the weights between the two.
 pub fn Rule.can_join(self, a: Tally, b: Tally, border: F64) -> Bool {

@@ -4,15 +4,22 @@ import parallel
 import ./joining { join_all }
 import ./link { Link }
 import ./partition { Partition }
-import ./parts { edges_by_group, positions_in_groups }
+import ./parts { edges_by_group, is_within_readings, positions_in_groups }
 import ./pools { Pools, borders_between }
 import ./problem { Edge }
 import ./repeats
-import ./rule { Rule, Settings }
+import ./rule { Rule, Settings, mean_is_within_cap }
 import ./tally { Tally }
 
 // Each node's label and value. Two nodes of a part have the same label if they're in one segment.
 pub data Labeled { labels: List<Size>, values: List<F64?> }
+
+// With a noise of 0, the cap is 0 even if the limit is infinite.
+pub spec fn is_within_cap(value: F64?, reading: F64?, settings: Settings) -> Bool {
+  observed = reading else return true
+  cap = if settings.noise == 0.0 { 0.0 } else { settings.change_limit * settings.noise }
+  value is some(level) and (level - observed).abs() <= cap
+}
 
 // `levels` are the cleaned values. Each link has to join two different nodes of a part, with a
 // positive weight.
@@ -23,6 +30,13 @@ pub fn label_each(
   links: [Link],
   settings: Settings,
 ) -> Labeled {
+  proved require readings.size == parts.group_of.size and levels.size == readings.size
+  proved require every link in links {
+    0 <= link.from < levels.size
+      and 0 <= link.to < levels.size
+      and parts.group_of[link.from] == parts.group_of[link.to]
+  }
+
   positions = positions_in_groups(parts)
   edges = edges_by_group(parts, positions, links)
   labeled = parallel.filled_by(parts.groups.size, part => {
@@ -42,8 +56,35 @@ pub fn label_each(
 }
 
 fn label_part(readings: [F64?], levels: [F64?], edges: [Edge], settings: Settings) -> Labeled {
-  sums = repeats.merged(edges, readings.size)
-  links = sums.map(edge => Link { from: edge.from, to: edge.to, weight: edge.weight })
+  require levels.size == readings.size
+  require every level in levels { level == level }
+
+  claim result.labels.size == levels.size and result.values.size == levels.size
+  claim every a, label in result.labels {
+    every b, other in result.labels {
+      if label == other { result.values[a] == result.values[b] }
+    }
+  }
+
+  claim every edge in edges {
+    if edge.weight > 0.0 and levels.get(edge.from) == levels.get(edge.to) {
+      result.labels.get(edge.from) == result.labels.get(edge.to)
+    }
+  }
+
+  claim every node, level in levels {
+    if is_within_readings(level, readings) { is_within_readings(result.values[node], readings) }
+  }
+
+  claim every node, level in levels {
+    if is_within_cap(level, readings[node], settings) {
+      is_within_cap(result.values[node], readings[node], settings)
+    }
+  }
+
+  claim if settings.noise == 0.0 { identical(result.values, levels) }
+
+  links = edges.map(edge => Link { from: edge.from, to: edge.to, weight: edge.weight })
   regions = Partition.of_equal(levels, links)
   observed_count = readings.count(reading => reading is not none)
   if settings.noise == 0.0 or observed_count == 0 {
@@ -54,12 +95,30 @@ fn label_part(readings: [F64?], levels: [F64?], edges: [Edge], settings: Setting
     Tally.of_nodes(nodes, readings) else panic("a region that has a value has a reading")
   })
 
+  // Repeats are added up first, so that they round just as one link of their total weight would.
+  sums = repeats.merged(edges, readings.size)
   rule = Rule(settings, observed_count, sums.sum(edge => edge.weight))
   var pools = Pools(rule, tallies)
   join_all(edit pools, borders_between(regions.group_of, sums))
 
   roots = pools.roots()
   labels = regions.group_of.map(region => roots[region])
+  prove every node, reading in readings {
+    own = tallies[regions.group_of[node]]
+    if reading is some(observed) { own.low <= observed <= own.high }
+  }
+
+  prove every node, reading in readings {
+    pooled = pools.tallies[labels[node]]
+    if reading is some(observed) { pooled.low <= observed <= pooled.high }
+  }
+
+  prove every node, reading in readings {
+    pooled = pools.tallies[labels[node]]
+    if rule.allows_mean(pooled) { is_within_cap(pooled.mean(), reading, settings) }
+  } by {
+    mean_is_within_cap(rule, pools.tallies[labels[node]], reading else 0.0)
+  }
 
   // A join needs a mean that's allowed, so only a region that was never joined can lack one.
   values = List.filled_by(labels.size, node => {

@@ -15,13 +15,34 @@ pub fn Tally.new(reading: F64) -> Tally {
 
 // Returns none if none of these nodes was observed.
 pub fn Tally.of_nodes(nodes: [Size], readings: [F64?]) -> Tally? {
+  require every node in nodes { node < readings.size and readings[node] == readings[node] }
+
+  claim spans(result, nodes, readings)
+
   var tally: Tally? = none
-  for node in nodes {
+  for at, node in nodes {
+    invariant spans(tally, nodes[..at], readings)
+
     one = Tally(readings[node] else continue)
     tally = if tally is some(earlier) { earlier.plus(one) } else { one }
   }
 
   tally
+}
+
+// The tally runs from one reading to another, and those of these nodes are all between the two.
+pub spec fn spans(tally: Tally?, nodes: [Size], readings: [F64?]) -> Bool {
+  (every node in nodes {
+    if readings.get(node) is some(some(reading)) {
+      tally is some(found) and found.low <= reading <= found.high
+    }
+  }) and if tally is some(found) { found.is_among(readings) }
+}
+
+pub spec fn Tally.is_among(self, readings: [F64?]) -> Bool {
+  @low <= @high
+    and (any reading in readings { reading is some(lowest) and lowest <= @low })
+    and any reading in readings { reading is some(highest) and @high <= highest }
 }
 
 // The order of the two makes no difference, even to rounding.
@@ -39,5 +60,5 @@ pub fn Tally.mean(self) -> F64 { (@low + @excess / F64(@count)).clamp(@low, @hig
 // The distance from the mean to the reading that's furthest from it.
 pub fn Tally.reach(self) -> F64 {
   mean = @mean()
-  max(mean - @low, @high - mean)
+  max((mean - @low).abs(), (mean - @high).abs())
 }
