@@ -8,11 +8,11 @@ pub module
 
 import ./src/input
 import ./src/link as linking
-import ./src/partition { Partition, has_connected_groups, lists_each_node_once }
+import ./src/partition { Partition, groups_are_flat, has_connected_groups, lists_each_node_once }
 import ./src/parts { CleanedParts, clean_each, is_within_readings, own_items }
 import ./src/parts
 import ./src/rule { Settings }
-import ./src/segments { label_each }
+import ./src/segments { Labeled, is_within_cap, label_each, part_bounds_node }
 import ./src/tuning
 
 pub type InputError = input.InputError
@@ -170,15 +170,107 @@ pub fn segment(
   options: Options = Options {},
   caution: F64 = 1.0,
 ) -> Segmented fails InputError | NotConverged {
+  // It cleans and fails just as `clean` does, once the caution is accepted.
+  claim (fails InputError)
+    == not (input.is_valid(values, links, noise, options) and 0.0 <= caution <= 1e100)
+  claim if clean_best_effort(values, links, noise, options) returns best {
+    if 0.0 <= caution <= 1e100 {
+      if best.is_converged() {
+        succeeds and identical(result.cleaned, best)
+      } else {
+        fails NotConverged(failure) and identical(failure.gap, best.gap())
+      }
+    }
+  }
+
+  claim if succeeds { result.has_true_segments(values, links) }
+  claim if succeeds { result.has_whole_regions() }
+  claim if succeeds { result.is_within(values) }
+  claim if succeeds { result.keeps_to_cap(values, noise, options) }
+  claim if succeeds and noise == 0.0 { result.has_just_regions() }
+
   input.validate_caution(caution)
   cleaned = clean(values, links, noise, options)
   partition = Partition.of_groups(cleaned.part_of, cleaned.parts.map(part => part.nodes))
   joins = links.filter(link => link.weight > 0.0 and link.from != link.to)
   settings = Settings { noise, change_limit: options.change_limit, caution }
   labeled = label_each(partition, values, cleaned.values, joins, settings)
+  prove every node, level in cleaned.values { is_within_cap(level, values[node], settings) } by {
+    part_bounds_node(
+      cleaned.parts[cleaned.part_of[node]],
+      node,
+      cleaned.values,
+      values,
+      options,
+      settings,
+    )
+  }
+
+  with_segments(cleaned, labeled, values, links)
+}
+
+fn with_segments(
+  take cleaned: Cleaned,
+  take labeled: Labeled,
+  readings: [F64?],
+  links: [Link],
+) -> Segmented {
+  proved require cleaned.has_true_regions(links)
+  proved require cleaned.values.size == readings.size
+  proved require labeled.labels.size == readings.size and labeled.values.size == readings.size
+  proved require every value in labeled.values { value == value }
+  proved require every link in links {
+    0 <= link.from < readings.size
+      and 0 <= link.to < readings.size
+      and if link.weight > 0.0 {
+        is_inner = labeled.labels[link.from] == labeled.labels[link.to]
+        (is_inner or cleaned.values[link.from] != cleaned.values[link.to])
+          and (not is_inner or labeled.values[link.from] == labeled.values[link.to])
+      }
+  }
+
+  claim identical(result.cleaned, old cleaned) and identical(result.values, old labeled.values)
+  claim result.has_true_segments(readings, links)
+  claim result.has_whole_regions()
+  claim if identical(result.values, result.cleaned.values) { result.has_just_regions() }
+
   grouped = Partition.of_equal(labeled.labels, links)
+  spec in_segments = links.filter(
+    link => link.weight > 0.0 and labeled.labels.get(link.from) == labeled.labels.get(link.to)
+  )
+  spec in_regions = links.filter(
+    link => link.weight > 0.0 and cleaned.values.get(link.from) == cleaned.values.get(link.to)
+  )
+  prove every a in 0..readings.size {
+    every b in 0..readings.size {
+      if grouped.group_of[a] == grouped.group_of[b] { labeled.values[a] == labeled.values[b] }
+    }
+  } by {
+    groups_are_flat(grouped.group_of, in_segments, labeled.values, a)
+  }
+
+  prove every a in 0..readings.size {
+    every b in 0..readings.size {
+      if cleaned.region_of[a] == cleaned.region_of[b] { grouped.group_of[a] == grouped.group_of[b] }
+    }
+  } by {
+    groups_are_flat(cleaned.region_of, in_regions, grouped.group_of, a)
+  }
+
+  prove every a in 0..readings.size {
+    if identical(labeled.values, cleaned.values) {
+      every b in 0..readings.size {
+        if grouped.group_of[a] == grouped.group_of[b] {
+          cleaned.region_of[a] == cleaned.region_of[b]
+        }
+      }
+    }
+  } by {
+    groups_are_flat(grouped.group_of, in_segments, cleaned.region_of, a)
+  }
+
   segments = grouped.groups.map(nodes => {
-    observed = nodes.count(node => values[node] is not none)
+    observed = nodes.count(node => readings[node] is not none)
     Segment { value: labeled.values[nodes[0]], nodes, observed }
   })
 
@@ -238,5 +330,56 @@ spec fn Cleaned.has_independent_parts(
 ) -> Bool {
   every part in @parts {
     part.is_cleaned_alone(@values, readings, linking.joining(links), noise, options)
+  }
+}
+
+// Each node is in one segment, and has its value. A segment is connected without leaving it, and
+// counts its own readings.
+spec fn Segmented.has_true_segments(self, readings: [F64?], links: [Link]) -> Bool {
+  inner_links = links.filter(link => {
+    link.weight > 0.0 and @segment_of.get(link.from) == @segment_of.get(link.to)
+  })
+
+  @values.size == readings.size
+    and @segment_of.size == readings.size
+    and lists_each_node_once(@segment_of, @segments.map(found => found.nodes))
+    and (every node, at in @segment_of { @segments[at].value == @values[node] })
+    and (every found in @segments {
+      found.observed == found.nodes.count(node => readings.get(node) is some(some(_)))
+    })
+    and has_connected_groups(@segment_of, inner_links)
+}
+
+spec fn Segmented.has_whole_regions(self) -> Bool {
+  every a, region in @cleaned.region_of {
+    every b, other in @cleaned.region_of {
+      if region == other { @segment_of.get(a) == @segment_of.get(b) }
+    }
+  }
+}
+
+// No two regions are joined, and the values are the cleaned ones.
+spec fn Segmented.has_just_regions(self) -> Bool {
+  identical(@values, @cleaned.values) and every a, at in @segment_of {
+    every b, other in @segment_of {
+      if at == other { @cleaned.region_of.get(a) == @cleaned.region_of.get(b) }
+    }
+  }
+}
+
+spec fn Segmented.is_within(self, readings: [F64?]) -> Bool {
+  every node, value in @values {
+    @cleaned.part_of.get(node) is some(at)
+      and @cleaned.parts.get(at) is some(part)
+      and is_within_readings(value, own_items(part.nodes, readings))
+  }
+}
+
+spec fn Segmented.keeps_to_cap(self, readings: [F64?], noise: F64, options: Options) -> Bool {
+  cap = if noise == 0.0 { 0.0 } else { options.change_limit * noise }
+  every node, reading in readings {
+    if reading is some(observed) {
+      @values.get(node) is some(some(value)) and (value - observed).abs() <= cap
+    }
   }
 }

@@ -77,5 +77,7 @@ pub fn validate(values: [F64?], links: [Link], noise: F64, options: Options) fai
 }
 
 pub fn validate_caution(caution: F64) fails InputError {
+  claim succeeds == (0.0 <= caution <= 1e100)
+
   if not 0.0 <= caution <= largest { fail :bad_caution }
 }

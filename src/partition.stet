@@ -66,7 +66,7 @@ pub fn Partition.of_equal<T: Equal + Copy>(items: [T], links: [Link]) -> Partiti
 }
 
 // No flat link runs between the nodes that have this node's item and those that don't.
-proof fn groups_are_flat<T: Equal + Exact>(
+pub proof fn groups_are_flat<T: Equal + Exact>(
   group_of: [Size],
   flat_links: [Link],
   items: [T],

@@ -4,12 +4,13 @@ import parallel
 import ./joining { join_all }
 import ./link { Link }
 import ./partition { Partition }
-import ./parts { edges_by_group, is_within_readings, positions_in_groups }
+import ./parts { Part, edges_by_group, is_within_readings, own_items, positions_in_groups }
 import ./pools { Pools, borders_between }
 import ./problem { Edge }
 import ./repeats
 import ./rule { Rule, Settings, mean_is_within_cap }
 import ./tally { Tally }
+import ./tuning { Options }
 
 // Each node's label and value. Two nodes of a part have the same label if they're in one segment.
 pub data Labeled { labels: List<Size>, values: List<F64?> }
@@ -19,6 +20,25 @@ pub spec fn is_within_cap(value: F64?, reading: F64?, settings: Settings) -> Boo
   observed = reading else return true
   cap = if settings.noise == 0.0 { 0.0 } else { settings.change_limit * settings.noise }
   value is some(level) and (level - observed).abs() <= cap
+}
+
+// What `clean` promises of a part that converged, said of one node.
+pub proof fn part_bounds_node(
+  part: Part,
+  node: Size,
+  levels: [F64?],
+  readings: [F64?],
+  options: Options,
+  settings: Settings,
+) {
+  require node < levels.size, levels.size == readings.size, part.nodes.has(node)
+  require identical(settings.change_limit, options.change_limit)
+  require part.keeps_to_cap(levels, readings, settings.noise, options)
+  require part.is_justified(readings, settings.noise, options)
+  require if part.report is some(report) { report.outcome is not :out_of_iterations }
+  require is_within_readings(levels[node], own_items(part.nodes, readings))
+
+  claim is_within_cap(levels[node], readings[node], settings)
 }
 
 // `levels` are the cleaned values. Each link has to join two different nodes of a part, with a
@@ -37,6 +57,33 @@ pub fn label_each(
       and parts.group_of[link.from] == parts.group_of[link.to]
   }
 
+  claim result.labels.size == levels.size and result.values.size == levels.size
+  claim every value in result.values { value == value }
+  claim every link in links {
+    if link.weight > 0.0 and levels[link.from] == levels[link.to] {
+      result.labels[link.from] == result.labels[link.to]
+    }
+  }
+
+  claim every link in links {
+    if result.labels[link.from] == result.labels[link.to] {
+      result.values[link.from] == result.values[link.to]
+    }
+  }
+
+  claim every node, level in levels {
+    own = own_items(parts.groups[parts.group_of[node]], readings)
+    if is_within_readings(level, own) { is_within_readings(result.values[node], own) }
+  }
+
+  claim every node, level in levels {
+    if is_within_cap(level, readings[node], settings) {
+      is_within_cap(result.values[node], readings[node], settings)
+    }
+  }
+
+  claim if settings.noise == 0.0 { identical(result.values, levels) }
+
   positions = positions_in_groups(parts)
   edges = edges_by_group(parts, positions, links)
   labeled = parallel.filled_by(parts.groups.size, part => {
@@ -44,6 +91,26 @@ pub fn label_each(
     own_levels = parts.groups[part].map(node => levels[node])
     label_part(own_readings, own_levels, edges[part], settings)
   })
+
+  prove every nodes in parts.groups {
+    identical(nodes.map(node => readings[node]), own_items(nodes, readings))
+      and identical(nodes.map(node => levels[node]), own_items(nodes, levels))
+  }
+
+  prove every part, nodes in parts.groups {
+    (own_readings, own_levels) = (own_items(nodes, readings), own_items(nodes, levels))
+    label_part(own_readings, own_levels, edges[part], settings) returns _
+      and identical(labeled[part], label_part(own_readings, own_levels, edges[part], settings))
+  }
+
+  prove every node, part in parts.group_of { parts.groups[part].get(positions[node]) == some(node) }
+  prove every link in links {
+    any edge in edges[parts.group_of[link.from]] {
+      edge.from == positions[link.from]
+        and edge.to == positions[link.to]
+        and identical(edge.weight, link.weight)
+    }
+  }
 
   Labeled {
     labels: List.filled_by(positions.size, node => {
