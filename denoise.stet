@@ -12,7 +12,9 @@ import ./src/partition { Partition, groups_are_flat, has_connected_groups, lists
 import ./src/parts { CleanedParts, clean_each, is_within_readings, own_items }
 import ./src/parts
 import ./src/rule { Settings }
-import ./src/segments { Labeled, is_within_cap, label_each, part_bounds_node }
+import ./src/segments {
+  Labeled, is_labeled_alone, is_within_cap, label_each, numbers_are_ignored, part_bounds_node,
+}
 import ./src/tuning
 
 pub type InputError = input.InputError
@@ -188,6 +190,9 @@ pub fn segment(
   claim if succeeds { result.is_within(values) }
   claim if succeeds { result.keeps_to_cap(values, noise, options) }
   claim if succeeds and noise == 0.0 { result.has_just_regions() }
+  claim if succeeds {
+    result.has_independent_parts(values, links, noise, options, caution)
+  }
 
   input.validate_caution(caution)
   cleaned = clean(values, links, noise, options)
@@ -206,7 +211,18 @@ pub fn segment(
     )
   }
 
-  with_segments(cleaned, labeled, values, links)
+  spec labels = labeled.labels
+  segmented = with_segments(cleaned, labeled, values, links)
+  prove every part in segmented.cleaned.parts {
+    is_labeled_alone(
+      part.nodes, segmented.segment_of, segmented.values, values, segmented.cleaned.values, joins,
+      settings,
+    )
+  } by {
+    numbers_are_ignored(part.nodes, labels, segmented.segment_of, joins)
+  }
+
+  segmented
 }
 
 fn with_segments(
@@ -233,6 +249,12 @@ fn with_segments(
   claim result.has_true_segments(readings, links)
   claim result.has_whole_regions()
   claim if identical(result.values, result.cleaned.values) { result.has_just_regions() }
+  claim every link in links {
+    if link.weight > 0.0 {
+      (result.segment_of[link.from] == result.segment_of[link.to])
+        == ((old labeled).labels[link.from] == (old labeled).labels[link.to])
+    }
+  }
 
   grouped = Partition.of_equal(labeled.labels, links)
   spec in_segments = links.filter(
@@ -381,5 +403,20 @@ spec fn Segmented.keeps_to_cap(self, readings: [F64?], noise: F64, options: Opti
     if reading is some(observed) {
       @values.get(node) is some(some(value)) and (value - observed).abs() <= cap
     }
+  }
+}
+
+spec fn Segmented.has_independent_parts(
+  self,
+  readings: [F64?],
+  links: [Link],
+  noise: F64,
+  options: Options,
+  caution: F64,
+) -> Bool {
+  settings = Settings { noise, change_limit: options.change_limit, caution }
+  joins = linking.joining(links)
+  every part in @cleaned.parts {
+    is_labeled_alone(part.nodes, @segment_of, @values, readings, @cleaned.values, joins, settings)
   }
 }

@@ -4,7 +4,9 @@ import parallel
 import ./joining { join_all }
 import ./link { Link }
 import ./partition { Partition }
-import ./parts { Part, edges_by_group, is_within_readings, own_items, positions_in_groups }
+import ./parts {
+  Part, edges_by_group, is_within_readings, own_edges, own_items, positions_in_groups,
+}
 import ./pools { Pools, borders_between }
 import ./problem { Edge }
 import ./repeats
@@ -20,6 +22,58 @@ pub spec fn is_within_cap(value: F64?, reading: F64?, settings: Settings) -> Boo
   observed = reading else return true
   cap = if settings.noise == 0.0 { 0.0 } else { settings.change_limit * settings.noise }
   value is some(level) and (level - observed).abs() <= cap
+}
+
+// The part's values, and which of its links are inside a group, are what `label_part` makes of its
+// own readings, levels and links.
+pub spec fn is_labeled_alone(
+  nodes: [Size],
+  group_of: [Size],
+  values: [F64?],
+  readings: [F64?],
+  levels: [F64?],
+  links: [Link],
+  settings: Settings,
+) -> Bool {
+  (own_readings, own_levels) = (own_items(nodes, readings), own_items(nodes, levels))
+  edges = own_edges(nodes, links)
+  (every level in own_levels { level == level })
+    and label_part(own_readings, own_levels, edges, settings) returns _
+    and label_part(own_readings, own_levels, edges, settings)
+      .is_kept_in(nodes, group_of, values, edges)
+}
+
+spec fn Labeled.is_kept_in(
+  self,
+  nodes: [Size],
+  group_of: [Size],
+  values: [F64?],
+  edges: [Edge],
+) -> Bool {
+  identical(own_items(nodes, values), @values) and every edge in edges {
+    is_inside(edge, nodes, group_of) == (@labels.get(edge.from) == @labels.get(edge.to))
+  }
+}
+
+// Whether an edge of the part that has these nodes stays within one group.
+pub spec fn is_inside(edge: Edge, nodes: [Size], group_of: [Size]) -> Bool {
+  nodes.get(edge.from) is some(from)
+    and nodes.get(edge.to) is some(to)
+    and group_of.get(from) == group_of.get(to)
+}
+
+// Only which links are inside a group matters, and not how the groups are numbered.
+pub proof fn numbers_are_ignored(nodes: [Size], labels: [Size], group_of: [Size], links: [Link]) {
+  require nodes.size <= 1 << 32
+  require every link in links {
+    (labels.get(link.from) == labels.get(link.to))
+        == (group_of.get(link.from) == group_of.get(link.to))
+      and if nodes.any(node => node == link.from) { nodes.any(node => node == link.to) }
+  }
+
+  claim every edge in own_edges(nodes, links) {
+    is_inside(edge, nodes, labels) == is_inside(edge, nodes, group_of)
+  }
 }
 
 // What `clean` promises of a part that converged, said of one node.
@@ -51,6 +105,7 @@ pub fn label_each(
   settings: Settings,
 ) -> Labeled {
   proved require readings.size == parts.group_of.size and levels.size == readings.size
+  proved require every level in levels { level == level }
   proved require every link in links {
     0 <= link.from < levels.size
       and 0 <= link.to < levels.size
@@ -83,6 +138,9 @@ pub fn label_each(
   }
 
   claim if settings.noise == 0.0 { identical(result.values, levels) }
+  claim every nodes in parts.groups {
+    is_labeled_alone(nodes, result.labels, result.values, readings, levels, links, settings)
+  }
 
   positions = positions_in_groups(parts)
   edges = edges_by_group(parts, positions, links)
@@ -112,7 +170,7 @@ pub fn label_each(
     }
   }
 
-  Labeled {
+  whole = Labeled {
     labels: List.filled_by(positions.size, node => {
       labeled[parts.group_of[node]].labels[positions[node]]
     }),
@@ -120,6 +178,20 @@ pub fn label_each(
       labeled[parts.group_of[node]].values[positions[node]]
     }),
   }
+
+  prove every part, nodes in parts.groups {
+    identical(own_items(nodes, whole.values), labeled[part].values)
+  }
+
+  prove every part, nodes in parts.groups {
+    every edge in edges[part] { edge.from < nodes.size and edge.to < nodes.size }
+  }
+
+  prove every part, nodes in parts.groups {
+    labeled[part].is_kept_in(nodes, whole.labels, whole.values, edges[part])
+  }
+
+  whole
 }
 
 fn label_part(readings: [F64?], levels: [F64?], edges: [Edge], settings: Settings) -> Labeled {
