@@ -17,6 +17,11 @@ const leeway = 0.01
 // `edges` are the borders between the regions.
 pub fn join_all(edit pools: Pools, edges: [Edge]) {
   claim identical(pools.rule, old pools.rule) and identical(pools.regions, old pools.regions)
+  claim if borders_between(pools.roots(), edges) returns borders {
+    every border in borders {
+      not pools.rule.can_join(pools.tallies[border.from], pools.tallies[border.to], border.weight)
+    }
+  }
 
   loop {
     borders = borders_between(pools.roots(), edges)
