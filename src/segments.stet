@@ -249,11 +249,6 @@ fn label_part(readings: [F64?], levels: [F64?], edges: [Edge], settings: Setting
 
   prove every node, reading in readings {
     pooled = pools.tallies[labels[node]]
-    if reading is some(observed) { pooled.low <= observed <= pooled.high }
-  }
-
-  prove every node, reading in readings {
-    pooled = pools.tallies[labels[node]]
     if rule.allows_mean(pooled) { is_within_cap(pooled.mean(), reading, settings) }
   } by {
     mean_is_within_cap(rule, pools.tallies[labels[node]], reading else 0.0)

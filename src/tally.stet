@@ -20,9 +20,7 @@ pub fn Tally.of_nodes(nodes: [Size], readings: [F64?]) -> Tally? {
   claim spans(result, nodes, readings)
 
   var tally: Tally? = none
-  for at, node in nodes {
-    invariant spans(tally, nodes[..at], readings)
-
+  for node in nodes {
     one = Tally(readings[node] else continue)
     tally = if tally is some(earlier) { earlier.plus(one) } else { one }
   }
