@@ -126,3 +126,8 @@ test "the most extreme numbers keep to the rules" (
     expect scene.segmented() fails denoise.NotConverged { .. }
   }
 }
+
+test "a mean that's halfway between the smallest floats may round either way" {
+  scene = Scene { readings: [5e-324, -5e-324, 5e-324, 5e-324], links: denoise.grid([4]) }
+  scene.expect_rules(scene.segmented())
+}

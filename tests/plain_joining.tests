@@ -73,6 +73,9 @@ pub fn Scene.segments_in_exact_order(self, cleaned: Cleaned) -> List<Size> {
 // The share of a number that rounding may account for.
 const rounding = 1e-9
 
+// No mean can be rounded more finely than this, however small its readings are.
+const smallest_float = 5e-324
+
 // Expects all that has to hold in whatever order the pairs were joined.
 pub fn Scene.expect_rules(self, segmented: Segmented) {
   Segmented { cleaned, segments, segment_of, values } = segmented
@@ -95,7 +98,7 @@ pub fn Scene.expect_rules(self, segmented: Segmented) {
     expect own.all(reading => (reading - value).abs() <= @cap())
 
     region = cleaned.regions[cleaned.region_of[segment.nodes[0]]]
-    is_mean = value.is_near(mean_of(own), rounding * (mean_of(own).abs() + reach_of(own)))
+    is_mean = value.is_near(mean_of(own), max(rounding * (mean_of(own).abs() + reach_of(own)), smallest_float))
     is_kept = region.nodes == segment.nodes and region.value == value
     expect is_mean or (is_kept and reach_of(own) > (1.0 - rounding) * @cap())
   }
