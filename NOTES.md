@@ -1,7 +1,7 @@
 # Notes
 
 ## Open questions
-None.
+- Is an occasional fifth segment acceptable on the picture with four true ones? With the noise told as 0.9, the joining rule leaves one in 11 of 300 draws, and in the same 11 if pairs go in the exact order. In three, a lone reading is beyond the cap, and the rest are patches of 8 to 118 nodes. The rule is kept as it was given.
 
 ## Rules that must always hold
 1. Every node is in exactly one region, and a region is connected and has one value.

@@ -1,6 +1,6 @@
 # denoise
 
-Removes noise from values on any grid or graph, and keeps their edges. Give it a value for each node (or `none` if it's unknown), weighted links, and the noise's standard deviation. It returns cleaned values, the flat regions that they form, and a bound on how far they are from the best.
+Removes noise from values on any grid or graph, and keeps their edges. Give it a value for each node (or `none` if it's unknown), weighted links, and the noise's standard deviation. It returns cleaned values, the flat regions that they form, and a bound on how far they are from the best. It can also join those regions into the real ones, and give their true levels ([Segments](#segments)).
 
 Add it to a program with `stet add PATH/TO/THIS/FOLDER local/denoise`.
 
@@ -40,6 +40,7 @@ With a noise of 0, the readings are returned unchanged, and each unknown node ta
 |-|-|
 | `clean(values, links, noise, options)` | Returns a `Cleaned`. It fails with an `InputError`, or with `NotConverged` if a part runs out of iterations. `options` may be left out. |
 | `clean_best_effort(…)` | The same, but returns such a part as it stands. Ask `is_converged()`. |
+| `segment(values, links, noise, options, caution)` | Cleans and fails as `clean` does, and returns a `Segmented`, which is described below. The last two may be left out. |
 | `grid(sizes)` | Returns the links of a grid with any number of axes. It fails with `:too_large` if there would be more than `clean` accepts. |
 
 | In a `Cleaned` | |
@@ -64,6 +65,51 @@ On four cores, a picture of 1000 × 1000 takes about 2 s and 330 MB, and one of 
 
 An update moves flow only one link, so wide regions take many. A part with no cycle, such as a signal, takes a shortcut and usually needs about 100, and a repeated link doesn't count as a cycle. A part that's still going after `1000 + 4 × √nodes` updates, or 200 if it has no cycle, is finished exactly by minimum cuts. So a ring or a narrow strip of 100,000 values needs about 3,000 updates and a second or two. A `max_iterations` that's lower than that start leaves the cuts out.
 
+## Segments
+Prefer `segment` if you want to count regions or measure their levels, and the truth is made of flat pieces. `clean` leaves many small regions that are only noise, and its penalty takes contrast away. Prefer `clean` if the truth has slopes or faint detail, or if you need the gap to be about your values.
+
+```stet
+import local/denoise
+
+fn main() {
+  readings: List<F64?> = [1.2, 0.8, none, 1.0, 5.1, 4.7, 5.2]
+  segmented = denoise.segment(readings, denoise.grid([readings.size]), 0.25)
+  for segment in segmented.segments {
+    Console.print("nodes {segment.nodes} are {segment.value?.to_fixed(1) else "unknown"}")
+  }
+}
+```
+```text
+nodes [0, 1, 2, 3] are 1.0
+nodes [4, 5, 6] are 5.0
+```
+
+| In a `Segmented` | |
+|-|-|
+| `cleaned` | Just what `clean` returns. The gap and the reports are about these values alone. |
+| `segments` | In the order of their first nodes. Each has its `value`, its `nodes` in order, and `observed`, its count of readings. |
+| `segment_of`, `values` | Each node's segment, and that segment's value. |
+
+Each region starts as a segment. Two are neighbors if a link of positive weight joins them. If they have a and b readings:
+
+    contrast = (difference of the means of their readings / noise)² / (1/a + 1/b)
+    bar      = caution × (3 × ln N + 4 × N × border / total)
+
+N is the count of readings in their part, `border` is the sum of the weights between the two, and `total` is the sum of all the weights in their part. A link from a node to itself counts in neither. Two neighbors can be joined if their contrast is below their bar, and no reading of theirs would be further than the cap from their joint mean. Joining goes on until no pair can be joined. Pairs with a lower `contrast / bar` go first, though that order is only approximate around a segment that has more than 32 neighbors. The same input always gives the same answer.
+
+`caution` is 1 by default. A greater one joins more readily, and at 0 nothing is joined. Unless it's from 0 to 1e100, the call fails with `:bad_caution` before any cleaning.
+
+A segment's value is the mean of its readings. But a region that was never joined keeps its cleaned value if its mean is further than the cap from one of its readings. A part with nothing observed is one segment with no value. With a noise of 0, the segments are just the regions, with just their values.
+
+It has its limits:
+- A region is never split, so a feature that cleaning lost stays lost.
+- A faint, thin feature can be joined away.
+- A smooth slope becomes a few steps.
+- A wild reading becomes a segment, at its full height.
+- An understated noise can leave false segments. A picture of 256 × 256 with four true ones got a fifth in 11 of 300 draws when the noise was 10% low, and in none of 100 when it was right or 5% high.
+
+On a picture of 1000 × 1000, joining adds about 1 s for 200,000 regions or 50,000 specks, and up to 6 s if nearly every pixel is a region. On one of 3000 × 3000 with two million regions it adds 16 s, and the whole call takes 3.3 GB.
+
 ## What's proved
 These hold for every call of `clean` or `clean_best_effort` that returns. They assume the claims of Stet's own libraries, and that parallel work gives a plain loop's result.
 - Every node is in exactly one region and has that region's value. A region is connected, and linked nodes with the same value share a region.
@@ -80,6 +126,15 @@ These hold for every call of `clean` or `clean_best_effort` that returns. They a
 - `clean` returns what `clean_best_effort` would if every part converged, and otherwise fails with that answer's gap.
 - Input is refused just if it's outside the limits above, a link names a missing node, a tolerance isn't between 0 and 1, `max_iterations` is below 1, or `change_limit` isn't at least 1.
 
+These hold for every call of `segment` that returns, on the same assumptions.
+- Its `cleaned` is what `clean` returns. It refuses just the input that `clean` does, and a `caution` that's out of range. Otherwise it fails only if a part ran out of iterations, with the same gap.
+- Every node is in exactly one segment and has that segment's value. A segment is connected, is made of whole regions, and counts its own readings. Segments are in the order of their first nodes.
+- A segment's value lies between two readings of its part, and is within the cap of each of its own. It has no value just if its part has no reading.
+- A part's segments and their values depend only on its own readings and links, the noise, the options and the caution ([proved.stet](proved.stet)).
+- With a noise of 0, no regions are joined, and the values are the cleaned ones.
+
+That no two neighbors are left that could be joined is checked on every call, since joining goes on until a pass over all the borders finds none. The means, the weights and the formulas that this check uses are only tested.
+
 It's also proved that cleaning a part can't loop forever, and that `grid` always ends and never panics, as long as memory lasts. A grid at the limit needs about 50 GB.
 
 ## What's only tested
@@ -90,5 +145,7 @@ It's also proved that cleaning a part can't loop forever, and that `grid` always
 - That a `:flat` part's value is its mean, and which values unknown nodes take. With a noise of 0, those are compared with a plain search for the nearest reading.
 - That a link's direction changes nothing, and that repeats give the same answer as one link of their total weight.
 - That `clean` and `clean_best_effort` don't panic, even on extreme numbers. Most indexes, and that no cleaned value is NaN, are checked at run time.
+- That a segment's value is its mean, that only pairs which the rule allows are joined, that none is left, and their order. Graphs of up to 30 nodes are compared with a plain model that joins in the exact order. On crowded graphs and a picture of 256 × 256, the model checks just the values and that no pair is left.
+- That `segment` ends and doesn't panic, even on extreme numbers, and that it takes seconds on pictures of a million nodes.
 - That `grid` makes the right links, and refuses just the grids that are too large.
-- The default options, and which `InputError` is given.
+- The default options and caution, and which `InputError` is given.
