@@ -98,7 +98,10 @@ pub fn Scene.expect_rules(self, segmented: Segmented) {
     expect own.all(reading => (reading - value).abs() <= @cap())
 
     region = cleaned.regions[cleaned.region_of[segment.nodes[0]]]
-    is_mean = value.is_near(mean_of(own), max(rounding * (mean_of(own).abs() + reach_of(own)), smallest_float))
+    is_mean = value.is_near(
+      mean_of(own),
+      max(rounding * (mean_of(own).abs() + reach_of(own)), smallest_float),
+    )
     is_kept = region.nodes == segment.nodes and region.value == value
     expect is_mean or (is_kept and reach_of(own) > (1.0 - rounding) * @cap())
   }
