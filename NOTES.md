@@ -1,7 +1,7 @@
 # Notes
 
 ## Open questions
-- Is an occasional fifth segment acceptable on the picture with four true ones? With the noise told as 0.9, the joining rule leaves one in 11 of 300 draws, and in the same 11 if pairs go in the exact order. In three, a lone reading is beyond the cap, and the rest are patches of 8 to 118 nodes. The rule is kept as it was given.
+- Is it right that each part gets its own estimate of the noise? The ticket speaks of one median, but one for the whole graph would let a part change the answer for another, against rules 3 and 10. So a part's estimate uses only its own links, and a small part gets a rough one. A connected graph is just as the ticket says.
 
 ## Rules that must always hold
 1. Every node is in exactly one region, and a region is connected and has one value.
@@ -16,12 +16,15 @@
 10. Every node is in exactly one segment, which is connected and made of whole regions, and what's in another part never changes it.
 11. A segment's value is within the range of its part's readings, and within the cap of each of its own.
 12. No two neighboring segments are left that could be joined.
+13. An estimated noise gives a part just the values, report and segments that it would get if I passed that number myself.
+14. A report's `noise` is always one that I could have passed, and it's exactly mine if I gave one.
 
 ## Other rules
 - Links have no direction. Repeated links add up, and give just the answer of one link with their total weight. A link of weight 0 or from a node to itself joins nothing.
 - The order of the links can change an answer, though not what its report promises.
 - A jump is charged link by link, so on a grid a diagonal border costs more than a straight one.
-- A NaN is refused, and isn't taken to mean unknown.
+- A NaN is refused, and isn't taken to mean an unknown reading or an unknown noise.
+- With a noise of `none`, a part's noise is the median of the absolute differences between its linked readings, or the lower of the two in the middle. Each pair counts once, whatever its weight. It's 0 with no differences or a median below 1e-100, and it's at most 1e100. Every rule about the noise then means that part's estimate.
 - Where unknown nodes have several equally good values, they take a neighboring region's, so each region that has a value has an observed node.
 - A part with nothing observed is one region with no value, has no report, and counts as converged.
 - With a noise of 0 and equal weights, a tie goes to the reading that a breadth-first search from the readings, in node order, brings first.
@@ -32,4 +35,5 @@
 - Regions and parts are numbered in the order of their first nodes.
 - A bad `caution` is reported ahead of any other bad input, and is refused even with a noise of 0.
 - Neighbors are compared by the means of their readings, even where a region would keep its cleaned value. Such a region can still be joined, if the joint mean is within the cap.
+- An understated noise may leave an occasional extra segment.
 - Two neighboring segments can have the same value, as when `caution` is 0.
