@@ -48,7 +48,7 @@ With a noise of 0, the readings are returned unchanged, and each unknown node ta
 | `values` | One for each node. It's `none` only in a part where nothing was observed. |
 | `regions`, `region_of` | Each flat region's `value` and `nodes`, and each node's region. |
 | `gap()` | The primal score less the dual score. At the chosen strengths, no values score better by more than this. |
-| `parts`, `part_of` | Each part's `nodes`, and a `report` of its `outcome`, `strength`, `primal_score`, `dual_score()`, `gap`, `removed`, `largest_change` and `iterations`. |
+| `parts`, `part_of` | Each part's `nodes`, and a `report` of its `outcome`, `noise`, `strength`, `primal_score`, `dual_score()`, `gap`, `removed`, `largest_change` and `iterations`. |
 
 An outcome is `:matched_noise`, `:flat` (noise explains all of the part's variation, so it becomes its mean), `:at_limit` (the cap stopped it short of the noise) or `:out_of_iterations`. The first three count as converged, and keep to the cap. The last may be above it. `largest_change` is the greatest distance between a reading and its cleaned value.
 

@@ -12,6 +12,21 @@ test "a noisy step becomes two flat regions, and its unknown node is filled in" 
   expect cleaned.gap() <= 1e-5 * 6.0 * 0.25 * 0.25
 }
 
+test "a report has exactly the noise that was given, whatever its outcome" {
+  (noise, options, outcome) = each(
+    (0.25, Options {}, Outcome.matched_noise),
+    (0.0, Options {}, Outcome.matched_noise),
+    (-0.0, Options {}, Outcome.matched_noise),
+    (1e100, Options {}, Outcome.flat),
+    (0.25, Options { change_limit: 1.0 }, Outcome.at_limit),
+    (0.25, Options { max_iterations: 1 }, Outcome.out_of_iterations),
+  )
+
+  cleaned = clean_best_effort([1.2, 0.8, none, 1.0, 5.1, 4.7, 5.2], grid([7]), noise, options)
+  report = cleaned.parts[0].report else panic("the part has readings")
+  expect report.outcome == outcome and report.noise.bits() == noise.bits()
+}
+
 test "an empty graph has nothing in it" {
   cleaned = clean([], [], 1.0)
   expect cleaned.values.is_empty() and cleaned.regions.is_empty() and cleaned.gap() == 0.0

@@ -41,6 +41,8 @@ pub type Outcome =
 // How a part's cleaning ended. The scores are for the values that were returned, at this strength.
 pub data Report {
   outcome: Outcome,
+  // The noise that the part was cleaned for.
+  noise: F64,
   strength: F64,
   primal_score: F64,
   // The primal score less the dual score. No values have a primal score that's lower by more.
@@ -60,7 +62,7 @@ pub fn Report.dual_score(self) -> F64 {
 
 pub fn Report.is_converged(self) -> Bool { @outcome != :out_of_iterations }
 
-// What a report's outcome promises about its other numbers.
+// The report is for this noise, and its other numbers are as its outcome promises.
 pub spec fn Report.is_justified(self, observed_count: Size, noise: F64, options: Options) -> Bool {
   is_gap_met = @gap <= options.tolerance * F64(observed_count) * noise * noise
   is_matched = (@removed - noise).abs() <= options.noise_tolerance * noise
@@ -68,7 +70,7 @@ pub spec fn Report.is_justified(self, observed_count: Size, noise: F64, options:
   is_sound = is_gap_met and @largest_change <= cap
   is_at_limit = @removed < (1.0 - options.noise_tolerance) * noise
     and @largest_change >= (1.0 - options.noise_tolerance) * cap
-  0 <= @iterations <= options.max_iterations and match @outcome {
+  identical(@noise, noise) and 0 <= @iterations <= options.max_iterations and match @outcome {
     :matched_noise => is_sound and is_matched
     :flat => is_sound and @removed - noise <= options.noise_tolerance * noise
     :at_limit => is_sound and is_at_limit
@@ -109,7 +111,7 @@ pub fn fit(problem: Problem, noise: F64, options: Options) -> Fit {
   scores = problem.flat_scores(mean)
   is_only_noise = goal.is_gap_met(scores) and scores.removed - noise <= goal.slack()
   if is_only_noise and scores.largest_change <= goal.cap() {
-    report = report_of(:flat, F64.infinity(), scores, 0)
+    report = report_of(:flat, noise, F64.infinity(), scores, 0)
     return Fit { values: List.filled(problem.node_count(), mean), report }
   }
 
@@ -127,7 +129,7 @@ fn untouched(problem: Problem, goal: Goal) -> Fit {
 
   values = Incidence(problem).nearest_readings(problem).map(value => problem.into_range(value))
   scores = problem.scores(0.0, values, List.filled(problem.edges.size, 0.0))
-  Fit { values, report: report_of(goal.outcome(scores), 0.0, scores, 0) }
+  Fit { values, report: report_of(goal.outcome(scores), goal.noise, 0.0, scores, 0) }
 }
 
 // A tree usually converges in about 100 iterations, and a picture in a few for each node along its
@@ -189,7 +191,7 @@ fn tuned(problem: Problem, goal: Goal, first_aim: Aim) -> Fit {
     Answer { values, scores } = take answer
     outcome = goal.outcome(scores)
     if outcome != :out_of_iterations or iterations == max_iterations {
-      return Fit { values, report: report_of(outcome, strength, scores, iterations) }
+      return Fit { values, report: report_of(outcome, goal.noise, strength, scores, iterations) }
     }
 
     doubt = goal.doubt(scores, is_exact: cutter?.is_finished() else false)
@@ -258,9 +260,24 @@ fn first_strength(problem: Problem, noise: F64) -> F64 {
   noise * 2.0 * F64(problem.node_count()) / math.sum_of(problem.edges, edge => edge.weight)
 }
 
-fn report_of(outcome: Outcome, strength: F64, scores: Scores, iterations: Int) -> Report {
+fn report_of(
+  outcome: Outcome,
+  noise: F64,
+  strength: F64,
+  scores: Scores,
+  iterations: Int,
+) -> Report {
   Scores { primal, gap, removed, largest_change } = scores
-  Report { outcome, strength, primal_score: primal, gap, removed, largest_change, iterations }
+  Report {
+    outcome,
+    noise,
+    strength,
+    primal_score: primal,
+    gap,
+    removed,
+    largest_change,
+    iterations,
+  }
 }
 
 // What a part's scores have to meet.
