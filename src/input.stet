@@ -7,8 +7,8 @@ import ./tuning { Options }
 
 // Scores are sums of squares. Outside these sizes they could overflow an F64, or a gap could
 // underflow to 0 and pass for convergence.
-const largest = 1e100
-const smallest_noise = 1e-100
+pub const largest = 1e100
+pub const smallest_noise = 1e-100
 
 // A case's number is the index of the value or the link.
 pub type InputError =
