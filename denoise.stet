@@ -69,8 +69,10 @@ NotConverged is Shown {
 }
 
 // Cleans one value for each node, of which the unknown ones are none. `noise` is the standard
-// deviation of the noise in each value. It fails unless every part converges.
-pub fn clean(values: [F64?], links: [Link], noise: F64, options: Options = Options {}) -> Cleaned
+// deviation of the noise in each value. If it's none, each part's is estimated from its own
+// readings, as the median of the absolute differences between those that are linked. It fails
+// unless every part converges.
+pub fn clean(values: [F64?], links: [Link], noise: F64?, options: Options = Options {}) -> Cleaned
     fails InputError | NotConverged {
   claim (fails InputError) == not input.is_valid(values, links, noise, options)
   claim if succeeds {
@@ -79,7 +81,7 @@ pub fn clean(values: [F64?], links: [Link], noise: F64, options: Options = Optio
       and result.is_within(values)
       and result.is_justified(values, noise, options)
       and result.is_scored(values, links)
-      and result.keeps_to_cap(values, noise, options)
+      and result.keeps_to_cap(values, options)
   }
 
   claim if succeeds {
@@ -109,7 +111,7 @@ pub fn clean(values: [F64?], links: [Link], noise: F64, options: Options = Optio
 pub fn clean_best_effort(
   values: [F64?],
   links: [Link],
-  noise: F64,
+  noise: F64?,
   options: Options = Options {},
 ) -> Cleaned fails InputError {
   claim succeeds == input.is_valid(values, links, noise, options)
@@ -118,7 +120,7 @@ pub fn clean_best_effort(
   claim if succeeds { result.is_within(values) }
   claim if succeeds { result.is_justified(values, noise, options) }
   claim if succeeds { result.is_scored(values, links) }
-  claim if succeeds { result.keeps_to_cap(values, noise, options) }
+  claim if succeeds { result.keeps_to_cap(values, options) }
   claim if succeeds and noise == 0.0 {
     every node, value in values { value is none or result.values[node] == value }
   }
@@ -331,7 +333,7 @@ spec fn Cleaned.is_within(self, readings: [F64?]) -> Bool {
   }
 }
 
-spec fn Cleaned.is_justified(self, readings: [F64?], noise: F64, options: Options) -> Bool {
+spec fn Cleaned.is_justified(self, readings: [F64?], noise: F64?, options: Options) -> Bool {
   every part in @parts { part.is_justified(readings, noise, options) }
 }
 
@@ -339,15 +341,15 @@ spec fn Cleaned.is_scored(self, readings: [F64?], links: [Link]) -> Bool {
   every part in @parts { part.is_scored(@values, readings, linking.joining(links)) }
 }
 
-spec fn Cleaned.keeps_to_cap(self, readings: [F64?], noise: F64, options: Options) -> Bool {
-  every part in @parts { part.keeps_to_cap(@values, readings, noise, options) }
+spec fn Cleaned.keeps_to_cap(self, readings: [F64?], options: Options) -> Bool {
+  every part in @parts { part.keeps_to_cap(@values, readings, options) }
 }
 
 spec fn Cleaned.has_independent_parts(
   self,
   readings: [F64?],
   links: [Link],
-  noise: F64,
+  noise: F64?,
   options: Options,
 ) -> Bool {
   every part in @parts {

@@ -14,7 +14,7 @@ pub proof fn a_part_depends_only_on_itself(
   links: [Link],
   other_readings: [F64?],
   other_links: [Link],
-  noise: F64,
+  noise: F64?,
   options: Options,
 ) {
   claim if clean_best_effort(readings, links, noise, options) returns cleaned {

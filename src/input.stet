@@ -40,7 +40,7 @@ InputError is Shown {
   }
 }
 
-pub spec fn is_valid(values: [F64?], links: [Link], noise: F64, options: Options) -> Bool {
+pub spec fn is_valid(values: [F64?], links: [Link], noise: F64?, options: Options) -> Bool {
   values.size <= 1 << 32
     and links.size <= 1 << 31
     and (every value in values {
@@ -49,14 +49,16 @@ pub spec fn is_valid(values: [F64?], links: [Link], noise: F64, options: Options
     and (every link in links {
       0 <= link.from < values.size and 0 <= link.to < values.size and 0.0 <= link.weight <= 1e100
     })
-    and (noise == 0.0 or 1e-100 <= noise <= 1e100)
+    and (if noise is some(given) { is_valid_noise(given) })
     and 0.0 < options.tolerance < 1.0
     and 0.0 < options.noise_tolerance < 1.0
     and options.max_iterations >= 1
     and options.change_limit >= 1.0
 }
 
-pub fn validate(values: [F64?], links: [Link], noise: F64, options: Options) fails InputError {
+pub spec fn is_valid_noise(noise: F64) -> Bool { noise == 0.0 or 1e-100 <= noise <= 1e100 }
+
+pub fn validate(values: [F64?], links: [Link], noise: F64?, options: Options) fails InputError {
   claim succeeds == is_valid(values, links, noise, options)
 
   if values.size > max_nodes or links.size > max_edges { fail :too_large }
@@ -69,7 +71,10 @@ pub fn validate(values: [F64?], links: [Link], noise: F64, options: Options) fai
     if not 0.0 <= link.weight <= largest { fail :bad_weight(at) }
   }
 
-  if not (noise == 0.0 or smallest_noise <= noise <= largest) { fail :bad_noise }
+  if noise is some(given) and not (given == 0.0 or smallest_noise <= given <= largest) {
+    fail :bad_noise
+  }
+
   if not 0.0 < options.tolerance < 1.0 { fail :bad_tolerance }
   if not 0.0 < options.noise_tolerance < 1.0 { fail :bad_noise_tolerance }
   if options.max_iterations < 1 { fail :bad_max_iterations }

@@ -1,6 +1,7 @@
 // Cleans each connected part of a graph as a problem of its own, so that none can affect another.
 
 import parallel
+import ./estimate { estimate_noise }
 import ./link { Link }
 import ./partition { Partition, has_connected_groups, lists_each_node_once }
 import ./problem { Edge, Problem }
@@ -15,11 +16,16 @@ pub data Part {
   report: Report?,
 }
 
-// The report's outcome is borne out by its gap, for the number of nodes that the part has observed.
-pub spec fn Part.is_justified(self, readings: [F64?], noise: F64, options: Options) -> Bool {
+// The report has the noise that was given, if one was. Its outcome is borne out by its gap, for
+// that noise and the number of nodes that the part has observed.
+pub spec fn Part.is_justified(self, readings: [F64?], noise: F64?, options: Options) -> Bool {
   own = own_items(@nodes, readings)
   match @report {
-    some(report) => report.is_justified(own.count(reading => reading is not none), noise, options)
+    some(report) => report.is_justified(
+      own.count(reading => reading is not none),
+      noise else report.noise,
+      options,
+    )
     none => every reading in own { reading is none }
   }
 }
@@ -61,7 +67,7 @@ pub spec fn Part.is_cleaned_alone(
   values: [F64?],
   readings: [F64?],
   links: [Link],
-  noise: F64,
+  noise: F64?,
   options: Options,
 ) -> Bool {
   own = own_items(@nodes, readings)
@@ -101,15 +107,9 @@ spec fn is_scored_on(fit: Fit, readings: [F64?], edges: [Edge]) -> Bool {
 // No reading of a part that converged was moved by more than the cap, and if it's `:at_limit`, one
 // was moved nearly that far. This looks at the values themselves, and not at what the report says
 // of them. With a noise of 0, no reading is moved at all.
-pub spec fn Part.keeps_to_cap(
-  self,
-  values: [F64?],
-  readings: [F64?],
-  noise: F64,
-  options: Options,
-) -> Bool {
+pub spec fn Part.keeps_to_cap(self, values: [F64?], readings: [F64?], options: Options) -> Bool {
   report = @report else return true
-  cap = if noise == 0.0 { 0.0 } else { options.change_limit * noise }
+  cap = if report.noise == 0.0 { 0.0 } else { options.change_limit * report.noise }
   nearly = (1.0 - options.noise_tolerance) * cap
   is_within_cap = every node in @nodes {
     if change_at(node, values, readings) is some(change) { change <= cap }
@@ -139,18 +139,18 @@ proof fn reports_bind_values(
   values: [F64?],
   readings: [F64?],
   links: [Link],
-  noise: F64,
+  noise: F64?,
   options: Options,
 ) {
   require part.is_justified(readings, noise, options), part.is_scored(values, readings, links)
 
-  claim part.keeps_to_cap(values, readings, noise, options)
+  claim part.keeps_to_cap(values, readings, options)
 }
 
 pub data CleanedParts { values: List<F64?>, part_of: List<Size>, parts: List<Part> }
 
 // The input has to be valid, and each link has to join two different nodes with a positive weight.
-pub fn clean_each(readings: [F64?], links: [Link], noise: F64, options: Options) -> CleanedParts {
+pub fn clean_each(readings: [F64?], links: [Link], noise: F64?, options: Options) -> CleanedParts {
   claim result.values.size == readings.size and result.part_of.size == readings.size
   claim lists_each_node_once(result.part_of, result.parts.map(part => part.nodes))
   claim every link in links { result.part_of[link.from] == result.part_of[link.to] }
@@ -161,9 +161,7 @@ pub fn clean_each(readings: [F64?], links: [Link], noise: F64, options: Options)
   }
 
   claim every part in result.parts { part.is_scored(result.values, readings, links) }
-  claim every part in result.parts {
-    part.keeps_to_cap(result.values, readings, noise, options)
-  } by {
+  claim every part in result.parts { part.keeps_to_cap(result.values, readings, options) } by {
     reports_bind_values(part, result.values, readings, links, noise, options)
   }
 
@@ -237,7 +235,7 @@ fn assemble(partition: Partition, positions: [u32], fits: [Fit?]) -> CleanedPart
   CleanedParts { values, part_of: partition.group_of, parts }
 }
 
-fn fit_part(take readings: List<F64?>, edges: [Edge], noise: F64, options: Options) -> Fit? {
+fn fit_part(take readings: List<F64?>, edges: [Edge], noise: F64?, options: Options) -> Fit? {
   claim terminates
   claim if result is some(fit) { is_scored_on(fit, old readings, edges) }
   claim match result {
@@ -246,7 +244,8 @@ fn fit_part(take readings: List<F64?>, edges: [Edge], noise: F64, options: Optio
   }
 
   sums = repeats.merged(edges, readings.size)
-  tuning.fit(try Problem(readings, sums), noise, options)
+  problem = try Problem(readings, sums)
+  tuning.fit(problem, noise else estimate_noise(problem), options)
 }
 
 // Each node's number within its own part.

@@ -87,7 +87,7 @@ pub proof fn part_bounds_node(
 ) {
   require node < levels.size, levels.size == readings.size, part.nodes.has(node)
   require identical(settings.change_limit, options.change_limit)
-  require part.keeps_to_cap(levels, readings, settings.noise, options)
+  require part.keeps_to_cap(levels, readings, options)
   require part.is_justified(readings, settings.noise, options)
   require if part.report is some(report) { report.outcome is not :out_of_iterations }
   require is_within_readings(levels[node], own_items(part.nodes, readings))

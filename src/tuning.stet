@@ -41,7 +41,7 @@ pub type Outcome =
 // How a part's cleaning ended. The scores are for the values that were returned, at this strength.
 pub data Report {
   outcome: Outcome,
-  // The noise that the part was cleaned for.
+  // The noise that was given, or else the estimate for this part.
   noise: F64,
   strength: F64,
   primal_score: F64,
