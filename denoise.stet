@@ -11,9 +11,9 @@ import ./src/link as linking
 import ./src/partition { Partition, groups_are_flat, has_connected_groups, lists_each_node_once }
 import ./src/parts { CleanedParts, clean_each, is_within_readings, own_items }
 import ./src/parts
-import ./src/rule { Settings }
 import ./src/segments {
   Labeled, is_labeled_alone, is_within_cap, label_each, numbers_are_ignored, part_bounds_node,
+  settings_for,
 }
 import ./src/tuning
 
@@ -170,7 +170,7 @@ pub data Segmented {
 pub fn segment(
   values: [F64?],
   links: [Link],
-  noise: F64,
+  noise: F64?,
   options: Options = Options {},
   caution: F64 = 1.0,
 ) -> Segmented fails InputError | NotConverged {
@@ -190,26 +190,29 @@ pub fn segment(
   claim if succeeds { result.has_true_segments(values, links) }
   claim if succeeds { result.has_whole_regions() }
   claim if succeeds { result.is_within(values) }
-  claim if succeeds { result.keeps_to_cap(values, noise, options) }
+  claim if succeeds { result.keeps_to_cap(values, options) }
   claim if succeeds and noise == 0.0 { result.has_just_regions() }
   claim if succeeds {
-    result.has_independent_parts(values, links, noise, options, caution)
+    result.has_independent_parts(values, links, options, caution)
   }
 
   input.validate_caution(caution)
   cleaned = clean(values, links, noise, options)
   partition = Partition.of_groups(cleaned.part_of, cleaned.parts.map(part => part.nodes))
   joins = links.filter(link => link.weight > 0.0 and link.from != link.to)
-  settings = Settings { noise, change_limit: options.change_limit, caution }
+  settings = cleaned.parts.map(part => settings_for(part, options, caution))
   labeled = label_each(partition, values, cleaned.values, joins, settings)
-  prove every node, level in cleaned.values { is_within_cap(level, values[node], settings) } by {
+  prove every node, level in cleaned.values {
+    is_within_cap(level, values[node], settings[cleaned.part_of[node]])
+  } by {
     part_bounds_node(
       cleaned.parts[cleaned.part_of[node]],
       node,
       cleaned.values,
       values,
+      noise,
       options,
-      settings,
+      caution,
     )
   }
 
@@ -217,8 +220,13 @@ pub fn segment(
   segmented = with_segments(cleaned, labeled, values, links)
   prove every part in segmented.cleaned.parts {
     is_labeled_alone(
-      part.nodes, segmented.segment_of, segmented.values, values, segmented.cleaned.values, joins,
-      settings,
+      part.nodes,
+      segmented.segment_of,
+      segmented.values,
+      values,
+      segmented.cleaned.values,
+      joins,
+      settings_for(part, options, caution),
     )
   } by {
     numbers_are_ignored(part.nodes, labels, segmented.segment_of, joins)
@@ -325,6 +333,12 @@ spec fn Cleaned.has_true_regions(self, links: [Link]) -> Bool {
     and has_connected_groups(@region_of, flat_links)
 }
 
+// The noise in the report of the node's part.
+spec fn Cleaned.noise_at(self, node: Int) -> F64? {
+  part = try @parts.get(try @part_of.get(node))
+  part.report?.noise
+}
+
 spec fn Cleaned.is_within(self, readings: [F64?]) -> Bool {
   every node, value in @values {
     @part_of.get(node) is some(at)
@@ -399,11 +413,13 @@ spec fn Segmented.is_within(self, readings: [F64?]) -> Bool {
   }
 }
 
-spec fn Segmented.keeps_to_cap(self, readings: [F64?], noise: F64, options: Options) -> Bool {
-  cap = if noise == 0.0 { 0.0 } else { options.change_limit * noise }
+spec fn Segmented.keeps_to_cap(self, readings: [F64?], options: Options) -> Bool {
   every node, reading in readings {
     if reading is some(observed) {
-      @values.get(node) is some(some(value)) and (value - observed).abs() <= cap
+      @cleaned.noise_at(node) is some(noise)
+        and @values.get(node) is some(some(value))
+        and (value - observed).abs()
+          <= if noise == 0.0 { 0.0 } else { options.change_limit * noise }
     }
   }
 }
@@ -412,13 +428,12 @@ spec fn Segmented.has_independent_parts(
   self,
   readings: [F64?],
   links: [Link],
-  noise: F64,
   options: Options,
   caution: F64,
 ) -> Bool {
-  settings = Settings { noise, change_limit: options.change_limit, caution }
   joins = linking.joining(links)
   every part in @cleaned.parts {
+    settings = settings_for(part, options, caution)
     is_labeled_alone(part.nodes, @segment_of, @values, readings, @cleaned.values, joins, settings)
   }
 }

@@ -49,7 +49,7 @@ pub proof fn segments_depend_only_on_their_part(
   links: [Link],
   other_readings: [F64?],
   other_links: [Link],
-  noise: F64,
+  noise: F64?,
   options: Options,
   caution: F64,
 ) {

@@ -17,6 +17,11 @@ import ./tuning { Options }
 // Each node's label and value. Two nodes of a part have the same label if they're in one segment.
 pub data Labeled { labels: List<Size>, values: List<F64?> }
 
+// A part is joined for the noise that it was cleaned for. With no reading, it has nothing to join.
+pub fn settings_for(part: Part, options: Options, caution: F64) -> Settings {
+  Settings { noise: part.report?.noise else 0.0, change_limit: options.change_limit, caution }
+}
+
 // With a noise of 0, the cap is 0 even if the limit is infinite.
 pub spec fn is_within_cap(value: F64?, reading: F64?, settings: Settings) -> Bool {
   observed = reading else return true
@@ -82,28 +87,29 @@ pub proof fn part_bounds_node(
   node: Size,
   levels: [F64?],
   readings: [F64?],
+  noise: F64?,
   options: Options,
-  settings: Settings,
+  caution: F64,
 ) {
   require node < levels.size, levels.size == readings.size, part.nodes.has(node)
-  require identical(settings.change_limit, options.change_limit)
   require part.keeps_to_cap(levels, readings, options)
-  require part.is_justified(readings, settings.noise, options)
+  require part.is_justified(readings, noise, options)
   require if part.report is some(report) { report.outcome is not :out_of_iterations }
   require is_within_readings(levels[node], own_items(part.nodes, readings))
 
-  claim is_within_cap(levels[node], readings[node], settings)
+  claim is_within_cap(levels[node], readings[node], settings_for(part, options, caution))
 }
 
-// `levels` are the cleaned values. Each link has to join two different nodes of a part, with a
-// positive weight.
+// `levels` are the cleaned values, and `settings` has an item for each part. Each link has to join
+// two different nodes of a part, with a positive weight.
 pub fn label_each(
   parts: Partition,
   readings: [F64?],
   levels: [F64?],
   links: [Link],
-  settings: Settings,
+  settings: [Settings],
 ) -> Labeled {
+  proved require settings.size == parts.groups.size
   proved require readings.size == parts.group_of.size and levels.size == readings.size
   proved require every level in levels { level == level }
   proved require every link in links {
@@ -132,14 +138,18 @@ pub fn label_each(
   }
 
   claim every node, level in levels {
-    if is_within_cap(level, readings[node], settings) {
-      is_within_cap(result.values[node], readings[node], settings)
+    own = settings[parts.group_of[node]]
+    if is_within_cap(level, readings[node], own) {
+      is_within_cap(result.values[node], readings[node], own)
     }
   }
 
-  claim if settings.noise == 0.0 { identical(result.values, levels) }
-  claim every nodes in parts.groups {
-    is_labeled_alone(nodes, result.labels, result.values, readings, levels, links, settings)
+  claim every node, part in parts.group_of {
+    if settings[part].noise == 0.0 { identical(result.values[node], levels[node]) }
+  }
+
+  claim every part, nodes in parts.groups {
+    is_labeled_alone(nodes, result.labels, result.values, readings, levels, links, settings[part])
   }
 
   positions = positions_in_groups(parts)
@@ -147,7 +157,7 @@ pub fn label_each(
   labeled = parallel.filled_by(parts.groups.size, part => {
     own_readings = parts.groups[part].map(node => readings[node])
     own_levels = parts.groups[part].map(node => levels[node])
-    label_part(own_readings, own_levels, edges[part], settings)
+    label_part(own_readings, own_levels, edges[part], settings[part])
   })
 
   prove every nodes in parts.groups {
@@ -157,8 +167,11 @@ pub fn label_each(
 
   prove every part, nodes in parts.groups {
     (own_readings, own_levels) = (own_items(nodes, readings), own_items(nodes, levels))
-    label_part(own_readings, own_levels, edges[part], settings) returns _
-      and identical(labeled[part], label_part(own_readings, own_levels, edges[part], settings))
+    label_part(own_readings, own_levels, edges[part], settings[part]) returns _
+      and identical(
+        labeled[part],
+        label_part(own_readings, own_levels, edges[part], settings[part]),
+      )
   }
 
   prove every node, part in parts.group_of { parts.groups[part].get(positions[node]) == some(node) }

@@ -15,10 +15,18 @@ fn report_of(cleaned: Cleaned) -> Report {
   cleaned.parts[0].report else panic("the part has readings")
 }
 
+fn has_segments(readings: [F64?], levels: [F64]) -> Bool {
+  segments = denoise.segment(readings, denoise.grid([readings.size]), none).segments
+  segments.size == levels.size and every at, segment in segments {
+    segment.value is some(level) and level.is_near(levels[at], 1e-12)
+  }
+}
+
 test "a step is cleaned for the median of its differences" {
   cleaned = cleaned_signal(step)
   expect report_of(cleaned).noise.is_near(0.4, 1e-12)
   expect cleaned.regions.map(region => region.value?.to_fixed(2) else "") == ["1.35", "4.65"]
+  expect has_segments(step, [1.0, 5.0])
 }
 
 test "an estimate gives just what passing it does" {
@@ -28,6 +36,7 @@ test "an estimate gives just what passing it does" {
   expect report_of(given).noise == noise
   expect denoise.clean(readings, links, none) == given
   expect denoise.clean_best_effort(readings, links, none) == given
+  expect denoise.segment(readings, links, none) == denoise.segment(readings, links, noise)
 }
 
 fn ramp_noise_with(more: [Link]) -> F64 {
@@ -47,6 +56,8 @@ test "an estimate of 0 changes no reading" {
   cleaned = cleaned_signal(readings)
   expect report_of(cleaned).noise == 0.0 and cleaned.values == readings
 }
+
+expect has_segments([0.0, 0.0, 0.0, 5.0, 5.0, 5.0], [0.0, 5.0])
 
 test "with no two readings linked, unknown nodes take the nearest" {
   cleaned = cleaned_signal([1.0, none, none, 4.0])
@@ -68,6 +79,7 @@ test "the cap comes from the estimate" {
   cleaned = cleaned_signal(spiked_zigzag())
   expect report_of(cleaned).noise == 2.0 and report_of(cleaned).outcome == :at_limit
   expect cleaned.values[50] is some(peak) and 18.0 <= peak <= 18.12
+  expect has_segments(spiked_zigzag(), [1.0, 30.0, 1.0])
 }
 
 test "each part has its own estimate, so none can change another" {
@@ -78,6 +90,14 @@ test "each part has its own estimate, so none can change another" {
   expect cleaned.values == cleaned_signal(step).values + cleaned_signal(ramp).values + [7.0, none]
 }
 
+test "each part is joined for its own estimate" {
+  // The last part's estimate of 100 would join the steps in the other two.
+  readings: List<F64?> = [0.0, 0.0, 0.0, 0.1] + step + [0.0, 100.0]
+  links = denoise.grid([13]).filter(link => link.to is not 4 | 11)
+  expect denoise.segment(readings, links, none).segment_of
+    == [0, 0, 0, 1, 2, 2, 2, 2, 3, 3, 3, 4, 4]
+}
+
 expect denoise.clean([], [], none).values.is_empty()
 
 test "bad input is refused as it is with a given noise" {
@@ -85,12 +105,15 @@ test "bad input is refused as it is with a given noise" {
   expect denoise.clean([1.0, F64.nan()], links, noise) fails InputError.bad_value(1)
   expect denoise.clean([1.0], links, noise) fails InputError.bad_link_end(0)
   expect denoise.clean([], [], noise, Options { tolerance: 0.0 }) fails InputError.bad_tolerance
+  expect denoise.segment([1.0, F64.nan()], links, noise) fails InputError.bad_value(1)
+  expect denoise.segment([1.0], links, noise) fails InputError.bad_link_end(0)
 }
 
 test "a bad noise doesn't mean none" {
   (noise, links) = (each(F64.nan(), -1.0), denoise.grid([5]))
   expect denoise.clean(ramp, links, noise) fails InputError.bad_noise
   expect denoise.clean_best_effort(ramp, links, noise) fails InputError.bad_noise
+  expect denoise.segment(ramp, links, noise) fails InputError.bad_noise
 }
 
 test "a noise can still be a whole number or an F32" {
