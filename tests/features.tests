@@ -20,10 +20,15 @@ fn feature_at(node: Int) -> Size {
   }
 }
 
-test "a noisy picture has just its true segments, at their true levels" {
-  set_time_limit(120s)
+fn noisy_picture() -> List<F64?> {
   var rng = random.new(1), readings = List<F64?>()
   for node in 0..256 * 256 { readings.push(true_levels[feature_at(node)] + rng.normal()) }
+  readings
+}
+
+test "a noisy picture has just its true segments, at their true levels" {
+  set_time_limit(120s)
+  readings = noisy_picture()
   scene = Scene { readings, links: denoise.grid([256, 256]), noise: each(0.9, 1.0, 1.05) }
   segmented = scene.segmented()
   expect segmented.segments.size == 4
@@ -36,4 +41,11 @@ test "a noisy picture has just its true segments, at their true levels" {
   for node, segment in segmented.segment_of { right += Int(segment == feature_at(node)) }
   expect F64(right) >= 0.995 * F64(readings.size)
   scene.expect_rules(segmented)
+}
+
+test "its noise is estimated about 5% low, which still gives four segments" {
+  set_time_limit(120s)
+  segmented = denoise.segment(noisy_picture(), denoise.grid([256, 256]), none)
+  expect segmented.cleaned.parts[0].report is some(report) and 0.93 <= report.noise <= 0.99
+  expect segmented.segments.size == 4
 }

@@ -44,19 +44,41 @@ test "a small graph is joined just as the plain model joins it" (seed: u32) {
   scene.expect_rules(segmented)
 }
 
+// The part that has these nodes, as a graph of its own.
+fn Scene.only(self, nodes: [Size]) -> Scene {
+  links = @links.filter_map(link => {
+    (from, to) = (try nodes.find(link.from), try nodes.find(link.to))
+    some(Link { from, to, weight: link.weight })
+  })
+
+  Scene { ..self, readings: nodes.map(node => @readings[node]), links }
+}
+
 test "each part gets just the segments that it would alone" (seed: u32) {
   var rng = random.new(seed)
   scene = drawn_scene(edit rng)
   together = scene.segmented()
   for part in together.cleaned.parts {
-    links = scene.links.filter_map(link => {
-      (from, to) = (try part.nodes.find(link.from), try part.nodes.find(link.to))
-      some(Link { from, to, weight: link.weight })
-    })
-
-    alone = Scene { ..scene, readings: part.nodes.map(node => scene.readings[node]), links }
+    alone = scene.only(part.nodes)
     expect together.segments.filter(segment => part.nodes.has(segment.nodes[0]))
       == alone.segmented().segments.map(segment => {
+        denoise.Segment { ..segment, nodes: segment.nodes.map(node => part.nodes[node]) }
+      })
+  }
+}
+
+test "with no noise given, each part gets just what it would alone for the model's estimate" (
+  seed: u32,
+) {
+  var rng = random.new(seed)
+  scene = drawn_scene(edit rng)
+  together = scene.segmented_by_estimate()
+  for part in together.cleaned.parts {
+    alone = Scene { ..scene.only(part.nodes), noise: scene.estimate(part.nodes) }.segmented()
+    expect part.report == alone.cleaned.parts[0].report
+    expect part.nodes.map(node => together.cleaned.values[node]) == alone.cleaned.values
+    expect together.segments.filter(segment => part.nodes.has(segment.nodes[0]))
+      == alone.segments.map(segment => {
         denoise.Segment { ..segment, nodes: segment.nodes.map(node => part.nodes[node]) }
       })
   }
@@ -103,6 +125,15 @@ const extremes = [5e-324, 1e-100, 1e-9, 1.0, 3.0, 1e17, 1e100]
 type Extreme = Int where 0 <= it < extremes.size
 type Node = Int where 0 <= it < 4
 
+fn extreme_scene(picks: [(Extreme, Bool)?], pairs: [(Node, Node, Extreme)]) -> Scene {
+  Scene {
+    readings: picks.map(pick => {
+      pick.map(((at, is_negated)) => extremes[at] * [1.0, -1.0][Int(is_negated)])
+    }),
+    links: pairs.map(((from, to, at)) => Link { from, to, weight: extremes[at] }),
+  }
+}
+
 test "the most extreme numbers keep to the rules" (
   picks: [(Extreme, Bool)?; 4],
   pairs: List<(Node, Node, Extreme)>,
@@ -110,10 +141,7 @@ test "the most extreme numbers keep to the rules" (
   caution_pick: Extreme,
 ) {
   scene = Scene {
-    readings: picks.map(pick => {
-      pick.map(((at, is_negated)) => extremes[at] * [1.0, -1.0][Int(is_negated)])
-    }),
-    links: pairs.map(((from, to, at)) => Link { from, to, weight: extremes[at] }),
+    ..extreme_scene(picks, pairs),
     noise: extremes[max(noise_pick, 1)],
     options: Options { max_iterations: 500, change_limit: each(1.0, 6.0, F64.infinity()) },
     caution: extremes[caution_pick],
@@ -124,6 +152,28 @@ test "the most extreme numbers keep to the rules" (
     scene.expect_rules(scene.segmented())
   } else {
     expect scene.segmented() fails denoise.NotConverged { .. }
+  }
+}
+
+test "the most extreme numbers give the model's estimate, which can be passed back" (
+  picks: [(Extreme, Bool)?; 4],
+  pairs: List<(Node, Node, Extreme)>,
+) {
+  scene = extreme_scene(picks, pairs)
+  options = Options { max_iterations: 500 }
+  estimated = denoise.clean_best_effort(scene.readings, scene.links, none, options)
+  for at, part in estimated.parts {
+    report = part.report else continue
+    expect report.noise == scene.estimate(part.nodes)
+    given = denoise.clean_best_effort(scene.readings, scene.links, report.noise, options)
+    expect given.parts[at] == part
+    expect part.nodes.all(node => given.values[node] == estimated.values[node])
+  }
+
+  if estimated.is_converged() {
+    expect Scene { ..scene, options }.segmented_by_estimate().cleaned == estimated
+  } else {
+    expect Scene { ..scene, options }.segmented_by_estimate() fails denoise.NotConverged { .. }
   }
 }
 

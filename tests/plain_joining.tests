@@ -1,5 +1,5 @@
-// A slow, plain model of joining, from the ticket's words. It's given what `clean` returned, and
-// works all else out afresh from the readings and the links.
+// A slow, plain model of joining and of estimating the noise, from the tickets' words. It's given
+// what `clean` returned, and works all else out afresh from the readings and the links.
 
 import denoise { Cleaned, Link, Options, Segmented }
 
@@ -13,6 +13,30 @@ pub data Scene {
 
 pub fn Scene.segmented(self) -> Segmented {
   denoise.segment(@readings, @links, @noise, @options, @caution)
+}
+
+// Passes `none` in place of the scene's noise.
+pub fn Scene.segmented_by_estimate(self) -> Segmented {
+  denoise.segment(@readings, @links, none, @options, @caution)
+}
+
+// The noise that's estimated for the part that has these nodes. It tries every two of them.
+pub fn Scene.estimate(self, nodes: [Size]) -> F64 {
+  var differences = List<F64>()
+  for at, a in nodes {
+    for b in nodes[..at] {
+      is_linked = @links.any(link => {
+        link.weight > 0.0 and [(a, b), (b, a)].has((link.from, link.to))
+      })
+
+      if is_linked and @observed([a, b]) is [one, other] { differences.push((one - other).abs()) }
+    }
+  }
+
+  in_upper_half =
+    differences.filter(one => 2 * differences.count(other => other <= one) >= differences.size)
+  median = in_upper_half.min() else return 0.0
+  if median < 1e-100 { 0.0 } else if median > 1e100 { 1e100 } else { median }
 }
 
 fn Scene.cap(self) -> F64 { @options.change_limit * @noise }
