@@ -18,7 +18,7 @@ const allowed_time = 60s
 fn try_out(
   name: Str,
   values: [F64?],
-  noise: F64,
+  noise: F64?,
   least_regions: Size,
   most_segments: Size,
   options: Options = Options {},
@@ -69,6 +69,7 @@ fn chain_of_specks() -> List<F64?> {
 fn main() {
   disc = picture(1.0, (x, y) => if F64(x - 500).hypot(F64(y - 500)) < 333.0 { 5.0 } else { 0.0 })
   try_out("a disc, with the noise 20% low", disc, 0.8, 200_000, 20)
+  try_out("a disc, with the noise estimated", disc, none, 2, 2)
 
   faint = picture(0.0, (x, y) => if is_speck(x, y) { 5.0 } else { 0.0 })
   try_out("50,000 equal specks that can all be joined", faint, 1.0, 50_001, 1)
