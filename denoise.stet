@@ -216,6 +216,15 @@ pub fn segment(
     )
   }
 
+  prove every node, reading in values {
+    if reading is some(observed) {
+      cleaned.noise_at(node) is some(used)
+        and identical(used, settings[cleaned.part_of[node]].noise)
+        and labeled.values[node] is some(level)
+        and (level - observed).abs() <= if used == 0.0 { 0.0 } else { options.change_limit * used }
+    }
+  }
+
   spec labels = labeled.labels
   segmented = with_segments(cleaned, labeled, values, links)
   prove every part in segmented.cleaned.parts {
