@@ -1,19 +1,68 @@
 // Estimates a part's noise from its own readings, so that no other part can affect it.
 
-import ./input { largest, smallest_noise }
-import ./problem { Problem }
+import ./input { is_valid_noise, largest, smallest_noise }
+import ./problem { Edge, Problem }
 
 // The median of the absolute differences between linked readings, or the lower of the two in the
 // middle, brought into the range of a noise that a caller could pass. Each edge counts, so repeats
 // have to be added up first.
 pub fn estimate_noise(problem: Problem) -> F64 {
-  var differences = problem.edges.filter_map(edge => {
+  claim is_valid_noise(result)
+  claim is_estimate(result, problem.readings, problem.edges)
+
+  differences = problem.edges.filter_map(edge => {
     (from, to) = (try problem.readings[edge.from], try problem.readings[edge.to])
     some((from - to).abs())
   })
 
+  prove identical(differences, differences_of(problem.readings, problem.edges))
+  prove every difference in differences { not difference.is_nan() }
+
   if differences.is_empty() { return 0.0 }
-  differences.sort()
-  median = differences[(differences.size - 1) / 2]
+  median = lower_median(differences)
   if median < smallest_noise { 0.0 } else { min(median, largest) }
+}
+
+fn lower_median(take numbers: List<F64>) -> F64 {
+  proved require numbers.size > 0, every number in numbers { not number.is_nan() }
+
+  claim is_lower_median(result, old numbers)
+
+  numbers.sort()
+  middle = (numbers.size - 1) / 2
+  median = numbers[middle]
+  prove every number in numbers { not number.is_nan() }
+  prove every number in numbers[..middle + 1] { number <= median }
+  prove every number in numbers[middle..] { not number < median }
+  proof count_join(numbers[..middle], numbers[middle..], number => number < median)
+  proof count_join(numbers[..middle + 1], numbers[middle + 1..], number => number <= median)
+  prove numbers.count(number => number < median) <= middle
+  prove numbers.count(number => number <= median) > middle
+  median
+}
+
+// The claims above are written in these terms, which are never compiled.
+
+pub spec fn is_estimate(noise: F64, readings: [F64?], edges: [Edge]) -> Bool {
+  opaque
+
+  differences = differences_of(readings, edges)
+  if differences.size == 0 { return noise == 0.0 }
+  any median: F64 {
+    is_lower_median(median, differences)
+      and noise == if median < 1e-100 { 0.0 } else if median > 1e100 { 1e100 } else { median }
+  }
+}
+
+spec fn differences_of(readings: [F64?], edges: [Edge]) -> [F64] {
+  edges.filter_map(edge => {
+    (from, to) = (try (readings.get(edge.from) else none), try (readings.get(edge.to) else none))
+    some((from - to).abs())
+  })
+}
+
+// Fewer than half of the numbers are below it, and at least half aren't above it.
+spec fn is_lower_median(median: F64, numbers: [F64]) -> Bool {
+  2 * numbers.count(number => number < median) < numbers.size
+    and 2 * numbers.count(number => number <= median) >= numbers.size
 }

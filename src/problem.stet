@@ -32,6 +32,7 @@ pub type Problem {
   claim @observed_count == @readings.count(reading => reading is not none)
   claim every edge in @edges { edge.from < @readings.size and edge.to < @readings.size }
   claim @low <= @high and @readings.has(some(@low)) and @readings.has(some(@high))
+  claim @low.is_finite() and @high.is_finite()
   claim every reading in @readings {
     if reading is some(value) { @low <= value <= @high }
   }
