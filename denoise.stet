@@ -79,6 +79,7 @@ pub fn clean(values: [F64?], links: [Link], noise: F64?, options: Options = Opti
     result.has_true_parts(values.size, links)
       and result.has_true_regions(links)
       and result.is_within(values)
+      and result.has_true_noise(values, links, noise)
       and result.is_justified(values, noise, options)
       and result.is_scored(values, links)
       and result.keeps_to_cap(values, options)
@@ -118,6 +119,7 @@ pub fn clean_best_effort(
   claim if succeeds { result.has_true_parts(values.size, links) }
   claim if succeeds { result.has_true_regions(links) }
   claim if succeeds { result.is_within(values) }
+  claim if succeeds { result.has_true_noise(values, links, noise) }
   claim if succeeds { result.is_justified(values, noise, options) }
   claim if succeeds { result.is_scored(values, links) }
   claim if succeeds { result.keeps_to_cap(values, options) }
@@ -353,6 +355,19 @@ spec fn Cleaned.is_within(self, readings: [F64?]) -> Bool {
     @part_of.get(node) is some(at)
       and @parts.get(at) is some(part)
       and is_within_readings(value, own_items(part.nodes, readings))
+  }
+}
+
+// Each report's noise is one that could be passed. It's the one that was given, or else its part's
+// estimate.
+spec fn Cleaned.has_true_noise(self, readings: [F64?], links: [Link], noise: F64?) -> Bool {
+  every part in @parts {
+    if part.report is some(report) {
+      input.is_valid_noise(report.noise) and match noise {
+        some(given) => identical(report.noise, given)
+        none => part.has_estimated_noise(readings, linking.joining(links))
+      }
+    }
   }
 }
 

@@ -1,7 +1,8 @@
 // Cleans each connected part of a graph as a problem of its own, so that none can affect another.
 
 import parallel
-import ./estimate { estimate_noise }
+import ./estimate { estimate_noise, is_estimate }
+import ./input { is_valid_noise }
 import ./link { Link }
 import ./partition { Partition, has_connected_groups, lists_each_node_once }
 import ./problem { Edge, Problem }
@@ -104,6 +105,22 @@ spec fn is_scored_on(fit: Fit, readings: [F64?], edges: [Edge]) -> Bool {
   }
 }
 
+// The report's noise is the estimate from the part's own readings and links.
+pub spec fn Part.has_estimated_noise(self, readings: [F64?], links: [Link]) -> Bool {
+  report = @report else return true
+  is_valid_noise(report.noise)
+    and is_estimate_on(report.noise, own_items(@nodes, readings), own_edges(@nodes, links))
+}
+
+// Each pair of linked nodes counts once.
+spec fn is_estimate_on(noise: F64, readings: [F64?], edges: [Edge]) -> Bool {
+  opaque
+
+  any sums: List<Edge> {
+    repeats.are_sums_of(sums, edges) and is_estimate(noise, readings, sums)
+  }
+}
+
 // No reading of a part that converged was moved by more than the cap, and if it's `:at_limit`, one
 // was moved nearly that far. This looks at the values themselves, and not at what the report says
 // of them. With a noise of 0, no reading is moved at all.
@@ -163,6 +180,10 @@ pub fn clean_each(readings: [F64?], links: [Link], noise: F64?, options: Options
   claim every part in result.parts { part.is_scored(result.values, readings, links) }
   claim every part in result.parts { part.keeps_to_cap(result.values, readings, options) } by {
     reports_bind_values(part, result.values, readings, links, noise, options)
+  }
+
+  claim if noise is none {
+    every part in result.parts { part.has_estimated_noise(readings, links) }
   }
 
   claim if noise == 0.0 {
@@ -238,6 +259,10 @@ fn assemble(partition: Partition, positions: [u32], fits: [Fit?]) -> CleanedPart
 fn fit_part(take readings: List<F64?>, edges: [Edge], noise: F64?, options: Options) -> Fit? {
   claim terminates
   claim if result is some(fit) { is_scored_on(fit, old readings, edges) }
+  claim if noise is none and result is some(fit) {
+    is_valid_noise(fit.report.noise) and is_estimate_on(fit.report.noise, old readings, edges)
+  }
+
   claim match result {
     some(fit) => every value in fit.values { is_within_readings(some(value), old readings) }
     none => is_within_readings(none, old readings)
