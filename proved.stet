@@ -76,3 +76,55 @@ pub proof fn segments_depend_only_on_their_part(
 
   a_part_depends_only_on_itself(readings, links, other_readings, other_links, noise, options)
 }
+
+// A part whose noise was estimated gets just the values and the report that it would if that number
+// were passed, to the last bit.
+pub proof fn an_estimate_cleans_as_a_given_noise(
+  readings: [F64?],
+  links: [Link],
+  noise: F64,
+  options: Options,
+) {
+  claim if clean_best_effort(readings, links, none, options) returns estimated {
+    if clean_best_effort(readings, links, noise, options) returns given {
+      every part in estimated.parts {
+        every twin in given.parts {
+          if part.nodes == twin.nodes and identical(part.report?.noise, some(noise)) {
+            identical(part.report, twin.report)
+              and identical(
+                own_items(part.nodes, estimated.values),
+                own_items(twin.nodes, given.values),
+              )
+          }
+        }
+      }
+    }
+  }
+}
+
+// It gets the same segments too.
+pub proof fn an_estimate_segments_as_a_given_noise(
+  readings: [F64?],
+  links: [Link],
+  noise: F64,
+  options: Options,
+  caution: F64,
+) {
+  claim if segment(readings, links, none, options, caution) returns estimated {
+    if segment(readings, links, noise, options, caution) returns given {
+      every part in estimated.cleaned.parts {
+        every twin in given.cleaned.parts {
+          if part.nodes == twin.nodes and identical(part.report?.noise, some(noise)) {
+            identical(own_items(part.nodes, estimated.values), own_items(twin.nodes, given.values))
+              and every edge in own_edges(part.nodes, joining(links)) {
+                is_inside(edge, part.nodes, estimated.segment_of)
+                  == is_inside(edge, twin.nodes, given.segment_of)
+              }
+          }
+        }
+      }
+    }
+  }
+
+  an_estimate_cleans_as_a_given_noise(readings, links, noise, options)
+}
