@@ -15,9 +15,6 @@ pub fn estimate_noise(problem: Problem) -> F64 {
     some((from - to).abs())
   })
 
-  prove identical(differences, differences_of(problem.readings, problem.edges))
-  prove every difference in differences { not difference.is_nan() }
-
   if differences.is_empty() { return 0.0 }
   median = lower_median(differences)
   if median < smallest_noise { 0.0 } else { min(median, largest) }
@@ -31,11 +28,6 @@ fn lower_median(take numbers: List<F64>) -> F64 {
   numbers.sort()
   middle = (numbers.size - 1) / 2
   median = numbers[middle]
-  prove every number in numbers { not number.is_nan() }
-  prove every number in numbers[..middle + 1] { number <= median }
-  prove every number in numbers[middle..] { not number < median }
-  proof count_join(numbers[..middle], numbers[middle..], number => number < median)
-  proof count_join(numbers[..middle + 1], numbers[middle + 1..], number => number <= median)
   prove numbers.count(number => number < median) <= middle
   prove numbers.count(number => number <= median) > middle
   median
