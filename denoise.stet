@@ -127,6 +127,13 @@ pub fn clean_best_effort(
     every node, value in values { value is none or result.values[node] == value }
   }
 
+  // The same goes for a part whose estimate is 0.
+  claim if succeeds {
+    every node, value in values {
+      if result.noise_at(node) == 0.0 { value is none or result.values[node] == value }
+    }
+  }
+
   claim if succeeds { result.has_independent_parts(values, links, noise, options) }
 
   input.validate(values, links, noise, options)
@@ -194,6 +201,15 @@ pub fn segment(
   claim if succeeds { result.is_within(values) }
   claim if succeeds { result.keeps_to_cap(values, options) }
   claim if succeeds and noise == 0.0 { result.has_just_regions() }
+
+  // A part whose estimate is 0 keeps its cleaned values too. Neighboring regions differ in those,
+  // so none are joined.
+  claim if succeeds {
+    every node, value in result.values {
+      if result.cleaned.noise_at(node) == 0.0 { identical(value, result.cleaned.values[node]) }
+    }
+  }
+
   claim if succeeds {
     result.has_independent_parts(values, links, options, caution)
   }

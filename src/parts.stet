@@ -186,8 +186,10 @@ pub fn clean_each(readings: [F64?], links: [Link], noise: F64?, options: Options
     every part in result.parts { part.has_estimated_noise(readings, links) }
   }
 
-  claim if noise == 0.0 {
-    every node, reading in readings { reading is none or result.values[node] == reading }
+  claim every node, reading in readings {
+    if result.parts[result.part_of[node]].report?.noise == 0.0 {
+      reading is none or result.values[node] == reading
+    }
   }
 
   claim every node, value in result.values {
