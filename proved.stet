@@ -3,7 +3,7 @@
 import ./denoise { Link, Options, clean_best_effort, segment }
 import ./src/link { joining }
 import ./src/parts { own_edges, own_items }
-import ./src/segments { is_inside }
+import ./src/segments { is_inside, settings_for }
 
 // Unlinked parts never exchange values. If two graphs have a part with the same readings and links,
 // it gets the same values and the same report in both, to the last bit. The rest of the graphs can
@@ -127,4 +127,25 @@ pub proof fn an_estimate_segments_as_a_given_noise(
   }
 
   an_estimate_cleans_as_a_given_noise(readings, links, noise, options)
+
+  // Joining starts from the same cleaned values, with the same settings.
+  prove if segment(readings, links, none, options, caution) returns estimated {
+    if segment(readings, links, noise, options, caution) returns given {
+      every part in estimated.cleaned.parts {
+        every twin in given.cleaned.parts {
+          if part.nodes == twin.nodes and identical(part.report?.noise, some(noise)) {
+            identical(part.nodes, twin.nodes)
+              and identical(
+                settings_for(part, options, caution),
+                settings_for(twin, options, caution),
+              )
+              and identical(
+                own_items(part.nodes, estimated.cleaned.values),
+                own_items(twin.nodes, given.cleaned.values),
+              )
+          }
+        }
+      }
+    }
+  }
 }
