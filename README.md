@@ -1,6 +1,6 @@
 # denoise
 
-Removes noise from values on any grid or graph, and keeps their edges. Give it a value for each node (or `none` if it's unknown), weighted links, and the noise's standard deviation. It returns cleaned values, the flat regions that they form, and a bound on how far they are from the best. It can also join those regions into the real ones, and give their true levels ([Segments](#segments)).
+Removes noise from values on any grid or graph, and keeps their edges. Give it a value for each node (or `none` if it's unknown), weighted links, and the noise's standard deviation (or `none` to have it [estimated](#estimating-the-noise)). It returns cleaned values, the flat regions that they form, and a bound on how far they are from the best. It can also join those regions into the real ones, and give their true levels ([Segments](#segments)).
 
 Add it to a program with `stet add PATH/TO/THIS/FOLDER local/denoise`.
 
@@ -27,7 +27,7 @@ It minimizes this score, by paired primal and dual updates:
 
     Σ observed nodes (cleaned − observed)² / 2  +  strength × Σ links weight × |jump across the link|
 
-Each connected *part* of the graph gets its own strength, which is tuned until the root mean square of what was removed equals the noise. If the estimate is too low some noise stays, and if it's too high real contrast is lost, so it's safer to err low.
+Each connected *part* of the graph gets its own strength, which is tuned until the root mean square of what was removed equals the noise. If the noise that's used is too low some noise stays, and if it's too high real contrast is lost, so it's safer to err low.
 
 The tuning stops short of the noise if it would move any reading by more than the *cap*, which is `change_limit × noise`. That keeps a cell, a defect or a spike that's tiny beside its part. The rule has its limits:
 - A small feature that's fainter than the cap can still be lost.
@@ -38,7 +38,7 @@ With a noise of 0, the readings are returned unchanged, and each unknown node ta
 
 | Call | What it does |
 |-|-|
-| `clean(values, links, noise, options)` | Returns a `Cleaned`. It fails with an `InputError`, or with `NotConverged` if a part runs out of iterations. `options` may be left out. |
+| `clean(values, links, noise, options)` | Returns a `Cleaned`. It fails with an `InputError`, or with `NotConverged` if a part runs out of iterations. `noise` may be `none`, and `options` may be left out. |
 | `clean_best_effort(…)` | The same, but returns such a part as it stands. Ask `is_converged()`. |
 | `segment(values, links, noise, options, caution)` | Cleans and fails as `clean` does, and returns a `Segmented`, which is described below. The last two may be left out. |
 | `grid(sizes)` | Returns the links of a grid with any number of axes. It fails with `:too_large` if there would be more than `clean` accepts. |
@@ -50,7 +50,7 @@ With a noise of 0, the readings are returned unchanged, and each unknown node ta
 | `gap()` | The primal score less the dual score. At the chosen strengths, no values score better by more than this. |
 | `parts`, `part_of` | Each part's `nodes`, and a `report` of its `outcome`, `noise`, `strength`, `primal_score`, `dual_score()`, `gap`, `removed`, `largest_change` and `iterations`. |
 
-An outcome is `:matched_noise`, `:flat` (noise explains all of the part's variation, so it becomes its mean), `:at_limit` (the cap stopped it short of the noise) or `:out_of_iterations`. The first three count as converged, and keep to the cap. The last may be above it. `largest_change` is the greatest distance between a reading and its cleaned value.
+An outcome is `:matched_noise`, `:flat` (noise explains all of the part's variation, so it becomes its mean), `:at_limit` (the cap stopped it short of the noise) or `:out_of_iterations`. The first three count as converged, and keep to the cap. The last may be above it. `largest_change` is the greatest distance between a reading and its cleaned value. `noise` is the one that was used, whether given or estimated.
 
 | In `Options` | Default | |
 |-|-|-|
@@ -64,6 +64,36 @@ Values can be up to ±1e100, weights from 0 to 1e100, and the noise 0 or from 1e
 On four cores, a picture of 1000 × 1000 takes about 2 s and 330 MB, and one of 3000 × 3000 takes 17 s. Unknown nodes and very wide regions take longer: the smaller picture takes 11 s with 30% unknown, and 23 s with the noise overestimated by 10% and no cap. A part that meets the cap may need a second search for its strength, which takes that last one to about a minute. With a noise of 0 and uneven weights, filling in the two pictures takes about 1.5 s and 30 s.
 
 An update moves flow only one link, so wide regions take many. A part with no cycle, such as a signal, takes a shortcut and usually needs about 100, and a repeated link doesn't count as a cycle. A part that's still going after `1000 + 4 × √nodes` updates, or 200 if it has no cycle, is finished exactly by minimum cuts. So a ring or a narrow strip of 100,000 values needs about 3,000 updates and a second or two. A `max_iterations` that's lower than that start leaves the cuts out.
+
+## Estimating the noise
+If you don't know the noise, pass `none` for it to `clean`, `clean_best_effort` or `segment`.
+
+```stet
+import local/denoise
+
+fn main() {
+  readings: List<F64?> = [1.2, 0.8, none, 1.0, 5.1, 4.7, 5.2]
+  cleaned = denoise.clean(readings, denoise.grid([readings.size]), none)
+  for part in cleaned.parts {
+    Console.print("the noise is about {part.report?.noise.to_fixed(1) else "unknown"}")
+  }
+}
+```
+```text
+the noise is about 0.4
+```
+
+The estimate is the median of the absolute differences between linked readings, or the lower of the two in the middle. Two readings are linked if a link of positive weight joins their nodes directly. They count once, whatever the weight and however often the link is listed, and a link from a node to itself doesn't count. The median isn't scaled, so on normal noise it's about 5% low, which is the safe side. With no differences, or a median below 1e-100, the estimate is 0. A median above 1e100 gives 1e100.
+
+Each part gets its own estimate, so that none can change another's answer. It then gets just the values, report and segments that it would if you passed that number. To use one noise for all the parts, pass a number.
+
+It has its limits:
+- It's rough with few readings, and so in a small part of a large graph. It's also rough for whole numbers with a noise of 3 or less.
+- It's 0 if most linked readings are equal, and then nothing is removed.
+- It's too low if neighbors share their noise, and too high on slopes or fine detail.
+- If most linked readings differ only by rounding, as 0.1 + 0.2 and 0.3 do, it's finer than floats can resolve, and the part can run out of iterations. Pass 0 for such readings.
+
+Estimating adds about 0.2 s on a picture of 1000 × 1000, and 1.3 s on one of 3000 × 3000.
 
 ## Segments
 Prefer `segment` if you want to count regions or measure their levels, and the truth is made of flat pieces. `clean` leaves many small regions that are only noise, and its penalty takes contrast away. Prefer `clean` if the truth has slopes or faint detail, or if you need the gap to be about your values.
@@ -111,11 +141,13 @@ It has its limits:
 On a picture of 1000 × 1000, joining adds about 1 s for 200,000 regions or 50,000 specks, and up to 6 s if nearly every pixel is a region. On one of 3000 × 3000 with two million regions it adds 16 s, and the whole call takes 3.3 GB.
 
 ## What's proved
-These hold for every call of `clean` or `clean_best_effort` that returns. They assume the claims of Stet's own libraries, and that parallel work gives a plain loop's result.
+These hold for every call of `clean` or `clean_best_effort` that returns. They assume the claims of Stet's own libraries, and that parallel work gives a plain loop's result. The noise is the one in a part's report, whether given or estimated.
 - Every node is in exactly one region and has that region's value. A region is connected, and linked nodes with the same value share a region.
 - The parts are exactly the sets of nodes that links of positive weight connect. Parts and regions are in the order of their first nodes.
 - Each cleaned value lies between two values that were observed in its own part. A node is left unknown just if its part has none.
-- A part's values and report depend only on its own readings and links, the noise and the options. In any other graph, a part with the same readings and links in the same order gets the same ones, to the last bit ([proved.stet](proved.stet)).
+- A part's values and report depend only on its own readings and links, the noise that you pass (or `none`) and the options. In any other graph, a part with the same readings and links in the same order gets the same ones, to the last bit ([proved.stet](proved.stet)).
+- A report's `noise` is one that you could have passed, and exactly yours if you gave one. Otherwise it's the estimate described above, from its part's own readings and links ([src/estimate.stet](src/estimate.stet)).
+- A part whose noise was estimated has the same values and report, to the last bit, as in a call that passes that number ([proved.stet](proved.stet)).
 - A report's `removed` is the root mean square of what was taken from its part's readings, its `largest_change` is the most that was taken from any one, and its `primal_score` is the score above, for the returned values at the reported strength, with repeated links added up. All are as floats work them out ([src/scoring.stet](src/scoring.stet)).
 - A report's `gap` is what the package's formula gives for the returned values, at the reported strength, against flows of which none exceeds `strength × weight`. A `:flat` part's flows have no limit, so it has a simpler formula. `gap()` is the sum of the parts' gaps. The proof stops there: it's only tested that those formulas are right, and that a strength is never negative or NaN.
 - A part is reported as converged only if that gap meets the tolerance, and as matching the noise only if `removed` does too. A `:flat` part has one value and an infinite strength, and no more than the noise was removed from it, within `noise_tolerance`.
@@ -130,7 +162,7 @@ These hold for every call of `segment` that returns, on the same assumptions.
 - Its `cleaned` is what `clean` returns. It refuses just the input that `clean` does, and a `caution` that's out of range. Otherwise it fails only if a part ran out of iterations, with the same gap.
 - Every node is in exactly one segment and has that segment's value. A segment is connected, is made of whole regions, and counts its own readings. Segments are in the order of their first nodes.
 - A segment's value lies between two readings of its part, and is within the cap of each of its own. It has no value just if its part has no reading.
-- A part's segments and their values depend only on its own readings and links, the noise, the options and the caution ([proved.stet](proved.stet)).
+- A part's segments and their values depend only on its own readings and links, the noise that you pass (or `none`), the options and the caution. If its noise was estimated, they're the same as in a call that passes that number ([proved.stet](proved.stet)).
 - With a noise of 0, no regions are joined, and the values are the cleaned ones.
 
 That no two neighbors are left that could be joined is checked on every call, since joining goes on until a pass over all the borders finds none. The means, the weights and the formulas that this check uses are only tested.
@@ -143,6 +175,7 @@ It's also proved that cleaning a part can't loop forever, and that `grid` always
 - That it converges, on random graphs, long signals, rings and strips, weights of very different sizes, small bright features, and pictures of up to a million nodes. It doesn't where floats are too coarse, as when a part has unknown nodes and a reading that's 1e12 times the noise from the rest. So mark a missing reading as `none`, and not with a huge number.
 - That a part which stays well under the cap gets just the answer that it would with no cap.
 - That a `:flat` part's value is its mean, and which values unknown nodes take. With a noise of 0, those are compared with a plain search for the nearest reading.
+- That the estimate is near the true noise, on one picture of 256 × 256. It's also compared with a plain model, on graphs of up to 30 nodes and on extreme numbers.
 - That a link's direction changes nothing, and that repeats give the same answer as one link of their total weight.
 - That `clean` and `clean_best_effort` don't panic, even on extreme numbers. Most indexes, and that no cleaned value is NaN, are checked at run time.
 - That a segment's value is its mean, that only pairs which the rule allows are joined, that none is left, and their order. Graphs of up to 30 nodes are compared with a plain model that joins in the exact order. On crowded graphs and a picture of 256 × 256, the model checks just the values and that no pair is left.
