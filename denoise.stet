@@ -11,6 +11,7 @@ import ./src/link as linking
 import ./src/partition { Partition, groups_are_flat, has_connected_groups, lists_each_node_once }
 import ./src/parts { CleanedParts, clean_each, is_within_readings, own_items }
 import ./src/parts
+import ./src/rule { Settings }
 import ./src/segments {
   Labeled, is_labeled_alone, is_within_cap, label_each, numbers_are_ignored, part_bounds_node,
   settings_for,
@@ -473,7 +474,8 @@ spec fn Segmented.has_independent_parts(
 ) -> Bool {
   joins = linking.joining(links)
   every part in @cleaned.parts {
-    settings = settings_for(part, options, caution)
+    noise = part.report?.noise else 0.0
+    settings = Settings { noise, change_limit: options.change_limit, caution }
     is_labeled_alone(part.nodes, @segment_of, @values, readings, @cleaned.values, joins, settings)
   }
 }
