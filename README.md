@@ -141,36 +141,42 @@ It has its limits:
 On a picture of 1000 × 1000, joining adds about 1 s for 200,000 regions or 50,000 specks, and up to 6 s if nearly every pixel is a region. On one of 3000 × 3000 with two million regions it adds 16 s, and the whole call takes 3.3 GB.
 
 ## What's proved
-These hold for every call of `clean` or `clean_best_effort` that returns. They assume the claims of Stet's own libraries, and that parallel work gives a plain loop's result. The noise is the one in a part's report, whether given or estimated.
-- Every node is in exactly one region and has that region's value. A region is connected, and linked nodes with the same value share a region.
+The proofs assume the claims of Stet's own libraries, and that parallel work gives a plain loop's result. Numbers are as floats work them out. "The noise" is the one in a part's report, whether given or estimated.
+
+They don't say that cleaning converges, or that cleaning and joining never panic. They also don't say that a small gap means a good answer: the gap is proved to come from the package's formula, but that the formula is a true bound is [only tested](#whats-only-tested).
+
+For `clean` and `clean_best_effort`:
+- Every node is in exactly one region and has that region's value. A region is connected, and two nodes with the same value share a region if a link of positive weight joins them.
 - The parts are exactly the sets of nodes that links of positive weight connect. Parts and regions are in the order of their first nodes.
-- Each cleaned value lies between two values that were observed in its own part. A node is left unknown just if its part has none.
+- Each cleaned value lies between two readings of its own part. A node is left unknown only if its part has no reading.
 - A part's values and report depend only on its own readings and links, the noise that you pass (or `none`) and the options. In any other graph, a part with the same readings and links in the same order gets the same ones, to the last bit ([proved.stet](proved.stet)).
 - A report's `noise` is one that you could have passed, and exactly yours if you gave one. Otherwise it's the estimate described above, from its part's own readings and links ([src/estimate.stet](src/estimate.stet)).
 - A part whose noise was estimated has the same values and report, to the last bit, as in a call that passes that number ([proved.stet](proved.stet)).
-- A report's `removed` is the root mean square of what was taken from its part's readings, its `largest_change` is the most that was taken from any one, and its `primal_score` is the score above, for the returned values at the reported strength, with repeated links added up. All are as floats work them out ([src/scoring.stet](src/scoring.stet)).
-- A report's `gap` is what the package's formula gives for the returned values, at the reported strength, against flows of which none exceeds `strength × weight`. A `:flat` part's flows have no limit, so it has a simpler formula. `gap()` is the sum of the parts' gaps. The proof stops there: it's only tested that those formulas are right, and that a strength is never negative or NaN.
-- A part is reported as converged only if that gap meets the tolerance, and as matching the noise only if `removed` does too. A `:flat` part has one value and an infinite strength, and no more than the noise was removed from it, within `noise_tolerance`.
-- In a part that's reported as converged, no reading was moved by more than `change_limit × noise`.
-- A part is `:at_limit` only if some reading was moved by at least `(1 − noise_tolerance)` of that, and `removed` is below `(1 − noise_tolerance) × noise`.
-- No part takes more than `max_iterations`. If the noise isn't 0, a part is `:out_of_iterations` only when it has used them all and its answer still qualifies as neither `:matched_noise` nor `:at_limit`.
-- With a noise of 0, no observed value is changed.
-- `clean` returns what `clean_best_effort` would if every part converged, and otherwise fails with that answer's gap.
-- Input is refused just if it's outside the limits above, a link names a missing node, a tolerance isn't between 0 and 1, `max_iterations` is below 1, or `change_limit` isn't at least 1.
+- A report describes the values that were returned. `removed` is the root mean square of the changes to its part's readings, `largest_change` is the greatest of them, and `primal_score` is the score above, at the reported strength ([src/scoring.stet](src/scoring.stet)).
+- A report's `gap` is worked out for those same values and that strength. `gap()` is the sum of the parts' gaps.
+- A part is reported as converged only if its gap meets `tolerance`, and no reading was moved by more than the cap, `change_limit × noise`.
+- A part is `:matched_noise` only if `removed` is within `noise_tolerance` of the noise.
+- A `:flat` part has one value and an infinite strength, and its `removed` is at most `(1 + noise_tolerance) × noise`.
+- A part is `:at_limit` only if some reading was moved by at least `(1 − noise_tolerance) × cap`, and `removed` is below `(1 − noise_tolerance) × noise`.
+- A part is `:out_of_iterations` only if its answer qualifies as neither `:matched_noise` nor `:at_limit`.
+- A report's `iterations` is at most `max_iterations`, and equals it if the part is `:out_of_iterations` with a noise above 0. That this counts the updates that were really made isn't proved.
+- With a noise of 0, no reading is changed.
+- If every part converged, `clean` returns what `clean_best_effort` does. Otherwise it fails with that answer's gap.
+- Input is refused if it's outside the limits above, a link names a missing node, a tolerance isn't strictly between 0 and 1, `max_iterations` is below 1, or `change_limit` isn't at least 1. No other input is refused.
 
-These hold for every call of `segment` that returns, on the same assumptions.
+For `segment`:
 - Its `cleaned` is what `clean` returns. It refuses just the input that `clean` does, and a `caution` that's out of range. Otherwise it fails only if a part ran out of iterations, with the same gap.
-- Every node is in exactly one segment and has that segment's value. A segment is connected, is made of whole regions, and counts its own readings. Segments are in the order of their first nodes.
-- A segment's value lies between two readings of its part, and is within the cap of each of its own. It has no value just if its part has no reading.
+- Every node is in exactly one segment and has that segment's value. A segment is connected and is made of whole regions, and `observed` is its count of readings. Segments are in the order of their first nodes.
+- A segment's value lies between two readings of its part, and is within the cap of each of its own readings. It has no value only if its part has no reading.
 - A part's segments and their values depend only on its own readings and links, the noise that you pass (or `none`), the options and the caution. If its noise was estimated, they're the same as in a call that passes that number ([proved.stet](proved.stet)).
 - With a noise of 0, no regions are joined, and the values are the cleaned ones.
 
-That no two neighbors are left that could be joined is checked on every call, since joining goes on until a pass over all the borders finds none. The means, the weights and the formulas that this check uses are only tested.
+It isn't proved that the right regions are joined, or that a segment's value is its mean. Each call checks that no two neighbors are left that could be joined, but the means, weights and formulas in that check are only tested.
 
 It's also proved that cleaning a part can't loop forever, and that `grid` always ends and never panics, as long as memory lasts. A grid at the limit needs about 50 GB.
 
 ## What's only tested
-- That the gap's formula is the primal score less the dual score, and so a true bound. It's compared with a plain version on graphs of up to 20,000 nodes. The gap is computed in ordinary floats, so it's a bound up to rounding.
+- That the gap's formula is the primal score less the dual score, and so a true bound. It's compared with a plain version on graphs of up to 20,000 nodes. The gap is computed in ordinary floats, so it's a bound up to rounding. It also needs a strength that isn't negative or NaN, which is only tested too.
 - That answers are within their gap of the best, whether they converged or were cut off. They're compared with a brute-force solver on five nodes, and with a separate one that uses minimum cuts on random graphs, signals, rings and strips of up to 3,000 values, and pictures of up to 18,000 nodes.
 - That it converges, on random graphs, long signals, rings and strips, weights of very different sizes, small bright features, and pictures of up to a million nodes. It doesn't where floats are too coarse, as when a part has unknown nodes and a reading that's 1e12 times the noise from the rest. So mark a missing reading as `none`, and not with a huge number.
 - That a part which stays well under the cap gets just the answer that it would with no cap.
