@@ -27,6 +27,15 @@ test "a report has exactly the noise that was given, whatever its outcome" {
   expect report.outcome == outcome and report.noise.bits() == noise.bits()
 }
 
+test "a part is flat only if that removes no more than the noise" {
+  level = clean([0.0, 2.0], grid([2]), 1.0)
+  expect level.parts[0].report?.outcome == :flat and level.values == [1.0, 1.0]
+
+  step = clean([0.0, 2.01], grid([2]), 1.0)
+  expect step.parts[0].report?.outcome == :matched_noise
+  expect step.values[0] is some(first) and 0.99 - 1e-12 <= first <= 1.005 + 1e-12
+}
+
 test "an empty graph has nothing in it" {
   cleaned = clean([], [], 1.0)
   expect cleaned.values.is_empty() and cleaned.regions.is_empty() and cleaned.gap() == 0.0

@@ -45,6 +45,27 @@ fn picture(deviation: F64, truth: fn(Int, Int) -> F64) -> List<F64?> {
   values
 }
 
+// Given the true noise, the segments have to be at these levels, in this order.
+fn expect_levels(name: Str, values: [F64?], levels: [F64], allowed_error: F64) {
+  segmented = denoise.segment(values, denoise.grid([side, side]), 1.0)
+  report = segmented.cleaned.parts[0].report else fail Wrong { name, what: "it has no report" }
+  found = segmented.segments.filter_map(segment => segment.value)
+  what = "it's {report.outcome}, with segments at {found}"
+  Console.print("{name}: {what}")
+  is_right = found.size == levels.size
+    and every at, level in levels { found[at].is_near(level, allowed_error) }
+
+  if not is_right or (levels.size > 1 and report.outcome != :matched_noise) {
+    fail Wrong { name, what }
+  }
+}
+
+// A square in the middle of a noisy picture.
+fn square(width: Int, height: F64) -> List<F64?> {
+  (low, high) = ((side - width) / 2, (side + width) / 2)
+  picture(1.0, (x, y) => if low <= x < high and low <= y < high { height } else { 0.0 })
+}
+
 fn is_speck(x: Int, y: Int) -> Bool { x % 4 == 1 and y % 5 == 1 }
 
 // Specks of one and two pixels, each of which is in reach of the ground only once all the earlier
@@ -67,6 +88,11 @@ fn chain_of_specks() -> List<F64?> {
 }
 
 fn main() {
+  // Each of these adds less than 1% to the picture's spread.
+  expect_levels("a faint square of 200 × 200", square(200, 0.6), [0.0, 0.6], 0.05)
+  expect_levels("a square of 100 × 100", square(100, 1.3), [0.0, 1.3], 0.05)
+  expect_levels("only noise", square(0, 0.0), [0.0], 0.05)
+
   disc = picture(1.0, (x, y) => if F64(x - 500).hypot(F64(y - 500)) < 333.0 { 5.0 } else { 0.0 })
   try_out("a disc, with the noise 20% low", disc, 0.8, 200_000, 20)
   try_out("a disc, with the noise estimated", disc, none, 2, 2)
