@@ -72,7 +72,7 @@ pub spec fn Report.is_justified(self, observed_count: Size, noise: F64, options:
     and @largest_change >= (1.0 - options.noise_tolerance) * cap
   identical(@noise, noise) and 0 <= @iterations <= options.max_iterations and match @outcome {
     :matched_noise => is_sound and is_matched
-    :flat => is_sound and @removed - noise <= options.noise_tolerance * noise
+    :flat => is_sound and @removed <= noise
     :at_limit => is_sound and is_at_limit
     // It doesn't give up early, or on an answer that's good enough.
     :out_of_iterations => not (is_sound and (is_matched or is_at_limit))

@@ -77,7 +77,30 @@ test "a random graph converges, whatever its weights and gaps" (seed: u32) {
     report = part.report else continue
     ratio = removed(values, cleaned, part.nodes) / noise
     expect (report.removed / noise).is_near(ratio, 1e-9)
-    expect ratio <= 1.01 and (report.outcome == :flat or ratio >= 0.99)
+    expect if report.outcome == :flat { ratio <= 1.0 } else { 0.99 <= ratio <= 1.01 }
+  }
+}
+
+// Whatever varies by more than the noise has something in it besides noise.
+test "a part is flattened just if its spread is within the noise, for any noise_tolerance" (
+  seed: u32,
+) {
+  var rng = random.new(seed), values: List<F64?> = [-1.0, 1.0]
+  width = rng.between(1, 4)
+  for _ in 2..6 * width {
+    values.push(if rng.chance(0.2) { none } else { rng.normal() })
+  }
+
+  readings = values.filter_map(value => value)
+  mean = readings.sum() / F64(readings.size)
+  spread = (readings.sum(reading => (reading - mean).powi(2)) / F64(readings.size)).sqrt()
+
+  options = Options { noise_tolerance: [1e-6, 0.01, 0.5][rng.below(3)] }
+  margin = (10.0).pow(-1.0 - 9.0 * rng.float())
+  for noise in [spread * (1.0 - margin), spread * (1.0 + margin)] {
+    outcome =
+      denoise.clean(values, denoise.grid([width, 6]), noise, options).parts[0].report?.outcome
+    expect outcome == if spread <= noise { :flat } else { :matched_noise }
   }
 }
 
