@@ -18,6 +18,7 @@
 12. No two neighboring segments are left that could be joined.
 13. An estimated noise gives a part just the values, report and segments that it would get if I passed that number myself.
 14. A report's `noise` is always one that I could have passed, and it's exactly mine if I gave one.
+15. I'm told `:flat` only if what was removed is no larger than the noise.
 
 ## Other rules
 - Links have no direction. Repeated links add up, and give just the answer of one link with their total weight. A link of weight 0 or from a node to itself joins nothing.

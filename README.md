@@ -29,6 +29,8 @@ It minimizes this score, by paired primal and dual updates:
 
 Each connected *part* of the graph gets its own strength, which is tuned until the root mean square of what was removed equals the noise. If the noise that's used is too low some noise stays, and if it's too high real contrast is lost, so it's safer to err low.
 
+A part whose readings spread no more than the noise, by root mean square about their mean, is flattened to that mean. So a faint feature can still be lost if the noise is overstated, or if the feature is too small to show in its part's spread. Pure noise can fall on either side of that line, and is then either flattened at once or tuned in a picture's usual time.
+
 The tuning stops short of the noise if it would move any reading by more than the *cap*, which is `change_limit × noise`. That keeps a cell, a defect or a spike that's tiny beside its part. The rule has its limits:
 - A small feature that's fainter than the cap can still be lost.
 - A bright one can lose up to the cap in height. On an even picture, a spot that stands 10 times the noise above the rest can come back at 4.
@@ -50,12 +52,12 @@ With a noise of 0, the readings are returned unchanged, and each unknown node ta
 | `gap()` | The primal score less the dual score. At the chosen strengths, no values score better by more than this. |
 | `parts`, `part_of` | Each part's `nodes`, and a `report` of its `outcome`, `noise`, `strength`, `primal_score`, `dual_score()`, `gap`, `removed`, `largest_change` and `iterations`. |
 
-An outcome is `:matched_noise`, `:flat` (noise explains all of the part's variation, so it becomes its mean), `:at_limit` (the cap stopped it short of the noise) or `:out_of_iterations`. The first three count as converged, and keep to the cap. The last may be above it. `largest_change` is the greatest distance between a reading and its cleaned value. `noise` is the one that was used, whether given or estimated.
+An outcome is `:matched_noise`, `:flat` (the part became its mean, which removed no more than the noise), `:at_limit` (the cap stopped it short of the noise) or `:out_of_iterations`. The first three count as converged, and keep to the cap. The last may be above it. `largest_change` is the greatest distance between a reading and its cleaned value. `noise` is the one that was used, whether given or estimated.
 
 | In `Options` | Default | |
 |-|-|-|
 | `tolerance` | 1e-5 | A part has converged once its gap is at most `tolerance × observed nodes × noise²`. |
-| `noise_tolerance` | 0.01 | How far what's removed may be from the noise, as a fraction of it. It's also how far below the cap an `:at_limit` part's largest change may be. It allows nothing above the cap. |
+| `noise_tolerance` | 0.01 | How far what's removed may be from the noise, as a fraction of it. It's also how far below the cap an `:at_limit` part's largest change may be. It allows nothing above the cap, and a `:flat` part nothing above the noise. |
 | `max_iterations` | 100,000 | The most updates for each part, over all the strengths that are tried. |
 | `change_limit` | 6 | The most that a reading may be moved, as a multiple of the noise. It's at least 1, and may be infinite. With a noise of 0 it changes nothing. |
 
@@ -156,7 +158,7 @@ For `clean` and `clean_best_effort`:
 - A report's `gap` is worked out for those same values and that strength. `gap()` is the sum of the parts' gaps.
 - A part is reported as converged only if its gap meets `tolerance`, and no reading was moved by more than the cap, `change_limit × noise`.
 - A part is `:matched_noise` only if `removed` is within `noise_tolerance` of the noise.
-- A `:flat` part has one value and an infinite strength, and its `removed` is at most `(1 + noise_tolerance) × noise`.
+- A `:flat` part has one value and an infinite strength, and its `removed` is at most the noise.
 - A part is `:at_limit` only if some reading was moved by at least `(1 − noise_tolerance) × cap`, and `removed` is below `(1 − noise_tolerance) × noise`.
 - A part is `:out_of_iterations` only if its answer qualifies as neither `:matched_noise` nor `:at_limit`.
 - A report's `iterations` is at most `max_iterations`, and equals it if the part is `:out_of_iterations` with a noise above 0. That this counts the updates that were really made isn't proved.

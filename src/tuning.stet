@@ -29,8 +29,8 @@ pub data Options {
 pub type Outcome =
   // The gap meets the tolerance, and what was removed is the size of the noise.
   | matched_noise
-  // The gap meets the tolerance with one value for the whole part, since noise explains all of its
-  // variation. The strength is infinite.
+  // The gap meets the tolerance with one value for the whole part, and that removed no more than
+  // the noise. The strength is infinite.
   | flat
   // The gap meets the tolerance, and less than the noise was removed, since some reading was moved
   // to the cap, or to within `noise_tolerance` of it.
@@ -107,9 +107,10 @@ pub fn fit(problem: Problem, noise: F64, options: Options) -> Fit {
   goal = Goal { noise, options, observed_count: problem.observed_count }
   if noise == 0.0 { return untouched(problem, goal) }
 
+  // `noise_tolerance` allows nothing here, since a large feature can add under 1% to the spread.
   mean = problem.mean()
   scores = problem.flat_scores(mean)
-  is_only_noise = goal.is_gap_met(scores) and scores.removed - noise <= goal.slack()
+  is_only_noise = goal.is_gap_met(scores) and scores.removed <= noise
   if is_only_noise and scores.largest_change <= goal.cap() {
     report = report_of(:flat, noise, F64.infinity(), scores, 0)
     return Fit { values: List.filled(problem.node_count(), mean), report }

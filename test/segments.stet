@@ -92,6 +92,12 @@ fn main() {
   expect_levels("a faint square of 200 × 200", square(200, 0.6), [0.0, 0.6], 0.05)
   expect_levels("a square of 100 × 100", square(100, 1.3), [0.0, 1.3], 0.05)
   expect_levels("only noise", square(0, 0.0), [0.0], 0.05)
+  expect_levels(
+    "only noise, which is too much to flatten",
+    picture(1.005, (_, _) => 0.0),
+    [0.0],
+    0.05,
+  )
 
   disc = picture(1.0, (x, y) => if F64(x - 500).hypot(F64(y - 500)) < 333.0 { 5.0 } else { 0.0 })
   try_out("a disc, with the noise 20% low", disc, 0.8, 200_000, 20)

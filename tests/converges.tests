@@ -44,7 +44,7 @@ fn compare_listings(seed: u32) {
   // A short stretch around a crest varies no more than the noise.
   levels = signal.filter_map(level => level)
   mean = levels.sum() / 20_000.0
-  if (levels.sum(level => (level - mean).powi(2)) / 20_000.0).sqrt() <= 1.01 {
+  if (levels.sum(level => (level - mean).powi(2)) / 20_000.0).sqrt() <= 1.0 {
     expect denoise.clean(signal, links, 1.0).parts[0].report?.outcome == :flat
     expect denoise.clean(moved, renumbered, 1.0).parts[0].report?.outcome == :flat
     return
