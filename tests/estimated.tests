@@ -121,3 +121,36 @@ test "a noise can still be a whole number or an F32" {
   expect denoise.clean(ramp, links, 2) == cleaned_signal(ramp)
   expect denoise.clean(ramp, links, narrow) == cleaned_signal(ramp)
 }
+
+fn smooth_spot() -> List<F64?> {
+  List.filled_by(256 * 256, node => {
+    (x, y) = (F64(node % 256 - 128), F64(node / 256 - 128))
+    some((-(x * x + y * y) / 200.0).exp())
+  })
+}
+
+test "readings with no noise to speak of come back unchanged" {
+  (readings, sizes): (List<F64?>, List<Size>) = match each(0..3) {
+    0 => (List.filled_by(1000, node => some((-F64(node) / 10.0).exp())), [1000])
+    1 => ([0.3, 0.1 + 0.2, 0.3, 0.1 + 0.2, 5.0], [5])
+    else => (smooth_spot(), [256, 256])
+  }
+
+  cleaned = denoise.clean(readings, denoise.grid(sizes), none)
+  expect report_of(cleaned).noise == 0.0 and cleaned.values == readings
+}
+
+expect report_of(cleaned_signal([0.0, 1.0, 2.0, 5e11])).noise == 1.0
+
+test "one huge reading gives an estimate of 0, but a given noise is still used" {
+  readings: List<F64?> = [0.0, 1.0, 2.0, each(2e12, -2e12)]
+  cleaned = cleaned_signal(readings)
+  expect report_of(cleaned).noise == 0.0 and cleaned.values == readings
+
+  given = report_of(denoise.clean(readings, denoise.grid([4]), 1.0))
+  expect given.noise == 1.0 and given.outcome == :matched_noise
+}
+
+test "a huge reading in another part doesn't change the estimate" {
+  expect report_of(denoise.clean(ramp + [1e20], denoise.grid([5]), none)).noise == 2.0
+}
