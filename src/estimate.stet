@@ -8,6 +8,7 @@ import ./problem { Edge, Problem }
 // have to be added up first.
 pub fn estimate_noise(problem: Problem) -> F64 {
   claim is_valid_noise(result)
+  claim is_resolvable(result, problem.readings)
   claim is_estimate(result, problem.readings, problem.edges)
 
   differences = problem.edges.filter_map(edge => {
@@ -35,14 +36,27 @@ fn lower_median(take numbers: List<F64>) -> F64 {
 
 // The claims above are written in these terms, which are never compiled.
 
+// The noise is 0, or is large enough for floats to tell it from rounding at every reading.
+pub spec fn is_resolvable(noise: F64, readings: [F64?]) -> Bool {
+  opaque
+
+  noise == 0.0 or every reading in readings {
+    if reading is some(observed) { noise >= 1e-12 * observed.abs() }
+  }
+}
+
 pub spec fn is_estimate(noise: F64, readings: [F64?], edges: [Edge]) -> Bool {
   opaque
 
   differences = differences_of(readings, edges)
   if differences.size == 0 { return noise == 0.0 }
   any median: F64 {
-    is_lower_median(median, differences)
-      and noise == if median < 1e-100 { 0.0 } else if median > 1e100 { 1e100 } else { median }
+    capped = if median > 1e100 { 1e100 } else { median }
+    is_too_fine = capped < 1e-100 or any reading in readings {
+      reading is some(observed) and capped < 1e-12 * observed.abs()
+    }
+
+    is_lower_median(median, differences) and noise == if is_too_fine { 0.0 } else { capped }
   }
 }
 

@@ -1,7 +1,7 @@
 // Cleans each connected part of a graph as a problem of its own, so that none can affect another.
 
 import parallel
-import ./estimate { estimate_noise, is_estimate }
+import ./estimate { estimate_noise, is_estimate, is_resolvable }
 import ./input { is_valid_noise }
 import ./link { Link }
 import ./partition { Partition, has_connected_groups, lists_each_node_once }
@@ -109,6 +109,7 @@ spec fn is_scored_on(fit: Fit, readings: [F64?], edges: [Edge]) -> Bool {
 pub spec fn Part.has_estimated_noise(self, readings: [F64?], links: [Link]) -> Bool {
   report = @report else return true
   is_valid_noise(report.noise)
+    and is_resolvable(report.noise, own_items(@nodes, readings))
     and is_estimate_on(report.noise, own_items(@nodes, readings), own_edges(@nodes, links))
 }
 
@@ -262,7 +263,9 @@ fn fit_part(take readings: List<F64?>, edges: [Edge], noise: F64?, options: Opti
   claim terminates
   claim if result is some(fit) { is_scored_on(fit, old readings, edges) }
   claim if noise is none and result is some(fit) {
-    is_valid_noise(fit.report.noise) and is_estimate_on(fit.report.noise, old readings, edges)
+    is_valid_noise(fit.report.noise)
+      and is_resolvable(fit.report.noise, old readings)
+      and is_estimate_on(fit.report.noise, old readings, edges)
   }
 
   claim match result {

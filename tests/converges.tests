@@ -151,6 +151,22 @@ test "a small graph meets any noise_tolerance that floats can" (seed: u32) {
   }
 }
 
+// The readings have a step or a long tail, and noise of any size down to none.
+test "an estimated noise is never too fine to converge for" (seed: u32) {
+  var rng = random.new(seed), values = List<F64?>()
+  scale = [1.0, -1.0][rng.below(2)] * (10.0).pow(180.0 * rng.float() - 90.0)
+  (decay, deviation) = (3.0 * rng.float(), (10.0).pow(-20.0 * rng.float()))
+  (width, has_tail) = (rng.between(1, 3), rng.chance(0.5))
+  for node in 0..40 * width {
+    level = if has_tail { (-decay * F64(node / width)).exp() } else { F64(node / width / 25) }
+    values.push(scale * (level + deviation * rng.normal()))
+  }
+
+  cleaned = denoise.clean(values, denoise.grid([width, 40]), none, few_thousand)
+  report = cleaned.parts[0].report else panic("the graph has readings")
+  expect report.noise > 0.0 or (cleaned.values == values and deviation < 1e-9)
+}
+
 test "a signal converges if each link is a tenth as heavy as the last" {
   values = List.filled_by(100, node => some(F64(node % 2 * 10)))
   links = denoise.grid([100]).map(link => Link { ..link, weight: (0.1).powi(link.from) })

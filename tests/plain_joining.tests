@@ -36,7 +36,14 @@ pub fn Scene.estimate(self, nodes: [Size]) -> F64 {
   in_upper_half =
     differences.filter(one => 2 * differences.count(other => other <= one) >= differences.size)
   median = in_upper_half.min() else return 0.0
-  if median < 1e-100 { 0.0 } else if median > 1e100 { 1e100 } else { median }
+  greatest = @observed(nodes).map(reading => reading.abs()).max() else 0.0
+  if median < 1e-100 or median < 1e-12 * greatest {
+    0.0
+  } else if median > 1e100 {
+    1e100
+  } else {
+    median
+  }
 }
 
 fn Scene.cap(self) -> F64 { @options.change_limit * @noise }
