@@ -19,13 +19,14 @@
 13. An estimated noise gives a part just the values, report and segments that it would get if I passed that number myself.
 14. A report's `noise` is always one that I could have passed, and it's exactly mine if I gave one.
 15. I'm told `:flat` only if what was removed is no larger than the noise.
+16. An estimated noise is 0, or at least 1e-12 times the largest absolute reading in its own part.
 
 ## Other rules
 - Links have no direction. Repeated links add up, and give just the answer of one link with their total weight. A link of weight 0 or from a node to itself joins nothing.
 - The order of the links can change an answer, though not what its report promises.
 - A jump is charged link by link, so on a grid a diagonal border costs more than a straight one.
 - A NaN is refused, and isn't taken to mean an unknown reading or an unknown noise.
-- With a noise of `none`, a part's noise is the median of the absolute differences between its linked readings, or the lower of the two in the middle. Each pair counts once, whatever its weight. It's 0 with no differences or a median below 1e-100, and it's at most 1e100. Every rule about the noise then means that part's estimate.
+- With a noise of `none`, a part's noise is the median of the absolute differences between its linked readings, or the lower of the two in the middle. Each pair counts once, whatever its weight. It's 0 with no differences, or a median below 1e-100 or below 1e-12 times the part's largest absolute reading, and it's at most 1e100. Every rule about the noise then means that part's estimate.
 - Where unknown nodes have several equally good values, they take a neighboring region's, so each region that has a value has an observed node.
 - A part with nothing observed is one region with no value, has no report, and counts as converged.
 - With a noise of 0 and equal weights, a tie goes to the reading that a breadth-first search from the readings, in node order, brings first.

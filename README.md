@@ -85,7 +85,7 @@ fn main() {
 the noise is about 0.4
 ```
 
-The estimate is the median of the absolute differences between linked readings, or the lower of the two in the middle. Two readings are linked if a link of positive weight joins their nodes directly. They count once, whatever the weight and however often the link is listed, and a link from a node to itself doesn't count. The median isn't scaled, so on normal noise it's about 5% low, which is the safe side. With no differences, or a median below 1e-100, the estimate is 0. A median above 1e100 gives 1e100.
+The estimate is the median of the absolute differences between linked readings, or the lower of the two in the middle. Two readings are linked if a link of positive weight joins their nodes directly. They count once, whatever the weight and however often the link is listed, and a link from a node to itself doesn't count. The median isn't scaled, so on normal noise it's about 5% low, which is the safe side. The estimate is 0 if there are no differences, or if the median is below 1e-100 or below 1e-12 times the largest absolute reading in its part. So readings that are smooth, or that differ only by rounding, can come back unchanged. A median above 1e100 gives 1e100.
 
 Each part gets its own estimate, so that none can change another's answer. It then gets just the values, report and segments that it would if you passed that number. To use one noise for all the parts, pass a number.
 
@@ -93,7 +93,7 @@ It has its limits:
 - It's rough with few readings, and so in a small part of a large graph. It's also rough for whole numbers with a noise of 3 or less.
 - It's 0 if most linked readings are equal, and then nothing is removed.
 - It's too low if neighbors share their noise, and too high on slopes or fine detail.
-- If most linked readings differ only by rounding, as 0.1 + 0.2 and 0.3 do, it's finer than floats can resolve, and the part can run out of iterations. Pass 0 for such readings.
+- One huge reading, of more than 1e12 times the noise, makes it 0 and so leaves its whole part uncleaned. Mark that reading as unknown, or pass the noise.
 
 Estimating adds about 0.2 s on a picture of 1000 × 1000, and 1.3 s on one of 3000 × 3000.
 
@@ -153,6 +153,7 @@ For `clean` and `clean_best_effort`:
 - Each cleaned value lies between two readings of its own part. A node is left unknown only if its part has no reading.
 - A part's values and report depend only on its own readings and links, the noise that you pass (or `none`) and the options. In any other graph, a part with the same readings and links in the same order gets the same ones, to the last bit ([proved.stet](proved.stet)).
 - A report's `noise` is one that you could have passed, and exactly yours if you gave one. Otherwise it's the estimate described above, from its part's own readings and links ([src/estimate.stet](src/estimate.stet)).
+- An estimated noise is 0, or at least 1e-12 times the largest absolute reading in its own part.
 - A part whose noise was estimated has the same values and report, to the last bit, as in a call that passes that number ([proved.stet](proved.stet)).
 - A report describes the values that were returned. `removed` is the root mean square of the changes to its part's readings, `largest_change` is the greatest of them, and `primal_score` is the score above, at the reported strength ([src/scoring.stet](src/scoring.stet)).
 - A report's `gap` is worked out for those same values and that strength. `gap()` is the sum of the parts' gaps.

@@ -71,8 +71,8 @@ NotConverged is Shown {
 
 // Cleans one value for each node, of which the unknown ones are none. `noise` is the standard
 // deviation of the noise in each value. If it's none, each part's is estimated from its own
-// readings, as the median of the absolute differences between those that are linked. It fails
-// unless every part converges.
+// readings, as the median of the absolute differences between those that are linked, or as 0 if
+// that's below 1e-12 times the largest. It fails unless every part converges.
 pub fn clean(values: [F64?], links: [Link], noise: F64?, options: Options = Options {}) -> Cleaned
     fails InputError | NotConverged {
   claim (fails InputError) == not input.is_valid(values, links, noise, options)
@@ -376,7 +376,7 @@ spec fn Cleaned.is_within(self, readings: [F64?]) -> Bool {
 }
 
 // Each report's noise is one that could be passed. It's the one that was given, or else its part's
-// estimate.
+// estimate, which is 0 or at least 1e-12 times each of that part's readings.
 spec fn Cleaned.has_true_noise(self, readings: [F64?], links: [Link], noise: F64?) -> Bool {
   every part in @parts {
     if part.report is some(report) {

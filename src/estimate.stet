@@ -3,9 +3,13 @@
 import ./input { is_valid_noise, largest, smallest_noise }
 import ./problem { Edge, Problem }
 
+// A noise below this share of a reading is within a few thousand of its last digits, which is too
+// fine to converge for.
+const finest_share = 1e-12
+
 // The median of the absolute differences between linked readings, or the lower of the two in the
-// middle, brought into the range of a noise that a caller could pass. Each edge counts, so repeats
-// have to be added up first.
+// middle, brought into the range of a noise that a caller could pass. It's 0 if that's too fine for
+// the readings. Each edge counts, so repeats have to be added up first.
 pub fn estimate_noise(problem: Problem) -> F64 {
   claim is_valid_noise(result)
   claim is_resolvable(result, problem.readings)
@@ -17,8 +21,9 @@ pub fn estimate_noise(problem: Problem) -> F64 {
   })
 
   if differences.is_empty() { return 0.0 }
-  median = lower_median(differences)
-  if median < smallest_noise { 0.0 } else { min(median, largest) }
+  median = min(lower_median(differences), largest)
+  greatest_reading = max(problem.low.abs(), problem.high.abs())
+  if median < smallest_noise or median < finest_share * greatest_reading { 0.0 } else { median }
 }
 
 fn lower_median(take numbers: List<F64>) -> F64 {

@@ -12,6 +12,12 @@ test "an unknown node gives no difference, and none is taken across it" {
   expect estimate_noise(chain([7.0])) == 0.0
 }
 
+test "a median of just 1e-12 times the largest reading is kept, and a lower one gives 0" {
+  sign = each(1.0, -1.0)
+  expect estimate_noise(chain([0.0, 1e-12, 0.0, sign])) == 1e-12
+  expect estimate_noise(chain([0.0, 0.999e-12, 0.0, sign])) == 0.0
+}
+
 test "the estimate is a noise that could have been passed" {
   (from, to, noise) = each(
     (0.0, 5e-324, 0.0),

@@ -160,7 +160,7 @@ test "the most extreme numbers give the model's estimate, which can be passed ba
   pairs: List<(Node, Node, Extreme)>,
 ) {
   scene = extreme_scene(picks, pairs)
-  options = Options { max_iterations: 500 }
+  options = each(Options { max_iterations: 500 }, Options { max_iterations: 1, tolerance: 1e-300 })
   estimated = denoise.clean_best_effort(scene.readings, scene.links, none, options)
   for at, part in estimated.parts {
     report = part.report else continue
