@@ -172,3 +172,19 @@ test "a signal converges if each link is a tenth as heavy as the last" {
   links = denoise.grid([100]).map(link => Link { ..link, weight: (0.1).powi(link.from) })
   _ = iterations_needed(values, links, 4.9, Options {})
 }
+
+test "a picture with only two readings converges, though they're far apart in value" {
+  set_time_limit(120s)
+  (top, tolerance) = each((1e8, 1e-5), (1e4, 1e-9))
+  var picture = List<F64?>.filled(256 * 256, none)
+  (first, second) = (64 * 256 + 64, 192 * 256 + 192)
+  (picture[first], picture[second]) = (0.0, top)
+  cleaned = denoise.clean(picture, denoise.grid([256, 256]), 1.0, Options {
+    tolerance,
+    max_iterations: 3000,
+  })
+
+  expect cleaned.parts[0].report?.outcome == :matched_noise
+  expect cleaned.values[first] is some(low) and low.is_near(1.0, 0.02)
+  expect cleaned.values[second] is some(high) and high.is_near(top - 1.0, 0.02)
+}
