@@ -188,3 +188,40 @@ test "a picture with only two readings converges, though they're far apart in va
   expect cleaned.values[first] is some(low) and low.is_near(1.0, 0.02)
   expect cleaned.values[second] is some(high) and high.is_near(top - 1.0, 0.02)
 }
+
+// A picture, a strip, a volume, or a picture with so many shortcuts that no node is far from
+// another.
+fn drawn_shape(edit rng: random.Rng) -> List<Link> {
+  var links = match rng.below(3) {
+    0 => denoise.grid([4, 576])
+    1 => denoise.grid([12, 12, 16])
+    else => denoise.grid([48, 48])
+  }
+
+  if rng.chance(0.3) {
+    for _ in 0..4000 {
+      links.push(Link { from: rng.below(2304), to: rng.below(2304) })
+    }
+  }
+
+  links
+}
+
+test "a few readings converge at the spans that README.md gives, for any tolerance" (seed: u32) {
+  set_time_limit(120s)
+  var rng = random.new(seed), values = List<F64?>.filled(2304, none)
+  var links = drawn_shape(edit rng)
+  is_even = rng.chance(0.5)
+  if not is_even {
+    for edit link in links { link.weight = rng.normal().exp() }
+  }
+
+  (noise, tolerance) = (rng.normal().exp(), [1e-5, 1e-7, 1e-9][rng.below(3)])
+  span = noise * tolerance * if is_even { 1e15 } else { 1e13 }
+  for _ in 0..rng.below(6) {
+    values[rng.below(2304)] = span * F64(rng.below(3)) / 2.0 + noise * rng.normal()
+  }
+
+  (values[rng.below(1000)], values[1000 + rng.below(1304)]) = (0.0, span)
+  _ = iterations_needed(values, links, noise, Options { ..few_thousand, tolerance })
+}
