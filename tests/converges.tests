@@ -225,3 +225,28 @@ test "a few readings converge at the spans that README.md gives, for any toleran
   (values[rng.below(1000)], values[1000 + rng.below(1304)]) = (0.0, span)
   _ = iterations_needed(values, links, noise, Options { ..few_thousand, tolerance })
 }
+
+// Whether a pixel of 64 × 64 is in a sea, a strait, a lake, or the sea around an island.
+fn is_masked(kind: Int, size: F64, x: F64, y: F64) -> Bool {
+  match kind {
+    0 => x < size + 4.0 * (y / 6.0).sin()
+    1 => (x - 32.0).abs() < size / 2.0
+    2 => (x - 24.0).hypot(y - 32.0) < size / 2.0
+    else => (x - 24.0).hypot(y - 32.0) > size / 2.0 + 4.0
+  }
+}
+
+// Left to the solver's steps, most of these go on until the cuts begin, at iteration 1256.
+test "a block of unknown nodes doesn't hold a picture up, whatever its shape" (seed: u32) {
+  set_time_limit(120s)
+  var rng = random.new(seed), picture = List<F64?>()
+  (kind, size, center) = (rng.below(4), 24.0 + 12.0 * rng.float(), 20.0 + 24.0 * rng.float())
+  for node in 0..64 * 64 {
+    (x, y) = (F64(node % 64), F64(node / 64))
+    level = rng.normal() + if (x - 36.0).hypot(y - center) < 20.0 { 5.0 } else { 0.0 }
+    picture.push(if is_masked(kind, size, x, y) { none } else { level })
+  }
+
+  noise = 0.7 + 0.25 * rng.float()
+  _ = iterations_needed(picture, denoise.grid([64, 64]), noise, Options { max_iterations: 800 })
+}
