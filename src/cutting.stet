@@ -8,17 +8,15 @@
 // through, the full edges in its way are a border in the best answer, and each side becomes a group
 // of its own. This is only a proposal: the gap judges it afterward.
 
-import ./incidence { Incidence, outward }
+import ./incidence { Incidence }
+import ./network { Network }
 import ./problem { Problem }
 import ./scoring { are_within_capacities }
 
 pub type Cutter {
-  strength: F64,
-  flows: List<F64>,
+  network: Network,
   // Each node has the level of its group.
   pub readonly levels: List<F64>,
-  // What a node's level takes from its reading, less what its flows carry off.
-  surpluses: List<F64>,
   // How many edges with room lie between each node and the nearest that can take what's swept.
   distances: List<Int>,
   // The groups that may not be flat.
@@ -37,10 +35,8 @@ const outside = unreached + 1
 pub fn Cutter.new(problem: Problem, incidence: Incidence, strength: F64, flows: [F64]) -> Cutter {
   node_count = problem.node_count()
   var cutter = Cutter {
-    strength,
-    flows,
+    network: Network { strength, flows, surpluses: List.filled(node_count, 0.0) },
     levels: List.filled(node_count, problem.low),
-    surpluses: List.filled(node_count, 0.0),
     distances: List.filled(node_count, outside),
   }
 
@@ -56,7 +52,7 @@ pub fn Cutter.flows_within(self, problem: Problem, strength: F64) -> List<F64> {
 
   List.filled_by(problem.edges.size, at => {
     capacity = problem.edges[at].capacity(strength)
-    @flows[at].clamp(-capacity, capacity)
+    @network.flows[at].clamp(-capacity, capacity)
   })
 }
 
@@ -88,13 +84,13 @@ fn Cutter.add_group(edit self, problem: Problem, incidence: Incidence, take node
   origin = observed.first() else return
   for node in nodes {
     above = problem.readings[node].map(reading => reading - origin) else 0.0
-    @surpluses[node] = above - incidence.outflow(node, @flows)
+    @network.surpluses[node] = above - incidence.outflow(node, @network.flows)
   }
 
-  rise = nodes.sum(node => @surpluses[node]) / F64(observed.size)
+  rise = nodes.sum(node => @network.surpluses[node]) / F64(observed.size)
   for node in nodes {
     @levels[node] = origin + rise
-    if problem.readings[node] is not none { @surpluses[node] -= rise }
+    if problem.readings[node] is not none { @network.surpluses[node] -= rise }
   }
 
   if nodes.size > 1 { @pending.push(Group { nodes }) }
@@ -108,7 +104,7 @@ fn Cutter.measure_distances(
   group: Group,
 ) -> List<u32> {
   for node in group.nodes {
-    @distances[node] = if group.sign * @surpluses[node] < 0.0 { 0 } else { unreached }
+    @distances[node] = if group.sign * @network.surpluses[node] < 0.0 { 0 } else { unreached }
   }
 
   var reached = group.nodes.filter(node => @distances[node] == 0)
@@ -116,7 +112,7 @@ fn Cutter.measure_distances(
     node = reached.get(at) else break
     for end in incidence.ends_at(node) {
       neighbor = problem.edges[end >> 1].other_end(node)
-      if @distances[neighbor] == unreached and @room(problem, end, -group.sign) > 0.0 {
+      if @distances[neighbor] == unreached and @network.room(problem, end, -group.sign) > 0.0 {
         @distances[neighbor] = @distances[node] + 1
         reached.push(neighbor)
       }
@@ -138,32 +134,18 @@ fn Cutter.sweep(
   var has_moved = false
   for node in reverse reached {
     for end in incidence.ends_at(node) {
-      load = sign * @surpluses[node]
+      load = sign * @network.surpluses[node]
       if not load > 0.0 { break }
-      edge = problem.edges[end >> 1]
-      neighbor = edge.other_end(node)
-      room = @room(problem, end, sign)
+      neighbor = problem.edges[end >> 1].other_end(node)
+      room = @network.room(problem, end, sign)
       if not (room > 0.0 and @distances[neighbor] < @distances[node]) { continue }
 
-      // An edge is filled exactly, since that's how a border is told from the inside of a region.
-      direction = sign * outward(end)
-      edit flow = @flows[end >> 1]
-      flow = if load < room {
-        flow + direction * load
-      } else {
-        direction * edge.capacity(@strength)
-      }
-
-      @surpluses[node] -= sign * min(load, room)
-      @surpluses[neighbor] += sign * min(load, room)
+      @network.send(problem, end, sign, load)
+      @network.surpluses[node] -= sign * min(load, room)
+      @network.surpluses[neighbor] += sign * min(load, room)
       has_moved = true
     }
   }
 
   has_moved
-}
-
-// How much more can flow out by this end of an edge, or in by it if the sign is -1.
-inline fn Cutter.room(self, problem: Problem, end: u32, sign: F64) -> F64 {
-  problem.edges[end >> 1].capacity(@strength) - sign * outward(end) * @flows[end >> 1]
 }
