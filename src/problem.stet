@@ -57,6 +57,8 @@ pub fn Problem.new(take readings: List<F64?>, take edges: List<Edge>) -> Problem
 
 pub fn Problem.node_count(self) -> Size { @readings.size }
 
+pub fn Problem.nodes(self) -> List<u32> { List.filled_by(@readings.size, node => u32(node)) }
+
 // The nearest value that's within the range of the readings. Moving values there never worsens
 // their score, so the best answer can be sought in that range.
 pub fn Problem.into_range(self, value: F64) -> F64 {
