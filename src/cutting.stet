@@ -8,6 +8,7 @@
 // through, the full edges in its way are a border in the best answer, and each side becomes a group
 // of its own. This is only a proposal: the gap judges it afterward.
 
+import ./forest { Forest }
 import ./incidence { Incidence }
 import ./network { Network }
 import ./problem { Problem }
@@ -31,8 +32,15 @@ data Group { nodes: List<u32>, sign: F64 = 1.0 }
 const unreached = 1 << 40
 const outside = unreached + 1
 
-// Any flows within their capacities will do, but better ones leave less work.
-pub fn Cutter.new(problem: Problem, incidence: Incidence, strength: F64, flows: [F64]) -> Cutter {
+// Any flows within their capacities will do, but better ones leave less work. It solves just these
+// nodes, one of which has to be observed, and keeps the flows between them and the rest.
+pub fn Cutter.new(
+  problem: Problem,
+  incidence: Incidence,
+  strength: F64,
+  flows: [F64],
+  nodes: [u32],
+) -> Cutter {
   node_count = problem.node_count()
   var cutter = Cutter {
     network: Network { strength, flows, surpluses: List.filled(node_count, 0.0) },
@@ -40,7 +48,7 @@ pub fn Cutter.new(problem: Problem, incidence: Incidence, strength: F64, flows: 
     distances: List.filled(node_count, outside),
   }
 
-  cutter.add_group(problem, incidence, List.filled_by(node_count, node => u32(node)))
+  cutter.add_group(problem, incidence, nodes)
   cutter
 }
 
@@ -74,6 +82,29 @@ pub fn Cutter.advance(edit self, problem: Problem, incidence: Incidence, sweep_c
       @add_group(problem, incidence, rest)
     }
   }
+}
+
+// Does the same work by paths in place of sweeps, which is faster where most nodes are unknown.
+// Returns how many times it visited a node, or none if it gave up at the limit.
+pub fn Cutter.finish_by_paths(
+  edit self,
+  problem: Problem,
+  incidence: Incidence,
+  work_limit: Int,
+) -> Int? {
+  var forest = Forest(problem.node_count())
+
+  // Each split makes two groups, and there are fewer splits than nodes.
+  for _ in 0..2 * problem.node_count() {
+    group = @pending.pop() else break
+    cut = try forest.cut(problem, incidence, edit @network, group.nodes, work_limit)
+    if not cut.upper.is_empty() and not cut.lower.is_empty() {
+      @add_group(problem, incidence, cut.upper)
+      @add_group(problem, incidence, cut.lower)
+    }
+  }
+
+  forest.work
 }
 
 // Gives the nodes the level at which their surpluses add up to 0. If none was observed, any level

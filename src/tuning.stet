@@ -177,7 +177,7 @@ fn tuned(problem: Problem, goal: Goal, first_aim: Aim) -> Fit {
     var answer = flat_answer(problem, strength, solver.estimate(), solver.flows, goal.noise)
     if as_tree is some(tree) { answer.refine(problem, tree, strength, goal.noise) }
     if cutter is none and iterations >= cuts_begin {
-      cutter = Cutter(problem, solver.incidence, strength, solver.flows)
+      cutter = Cutter(problem, solver.incidence, strength, solver.flows, problem.nodes())
     }
 
     if edit cutter is some(cuts) {
