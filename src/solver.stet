@@ -22,6 +22,8 @@ pub type Solver {
   // The values' step size. The flows' is its inverse, which is what keeps the pair stable.
   balance: F64 = 1.0,
   steps_taken: Size = 0,
+  // For each edge, whether steps leave its flow alone. It's empty if none is held.
+  is_held: List<Bool> = [],
 }
   claim @incidence.has_counts(@shifts.size, @flows.size)
 
@@ -37,6 +39,20 @@ pub fn Solver.new(problem: Problem) -> Solver {
 
 // The values so far. They may be a little outside the readings' range.
 pub fn Solver.estimate(self) -> [F64] { @bases }
+
+// Replaces the flows, and holds those of the marked edges still, within their capacities.
+pub fn Solver.hold(edit self, is_held: [Bool], take flows: List<F64>) {
+  require is_held.size == @flows.size, flows.size == @flows.size
+
+  (@is_held, @flows) = (is_held, flows)
+}
+
+pub fn Solver.release(edit self) { @is_held.clear() }
+
+// `values` has one for every node, but only these nodes take theirs.
+pub fn Solver.set_values(edit self, nodes: [u32], values: [F64]) {
+  for node in nodes { (@bases[node], @shifts[node]) = (values[node], 0.0) }
+}
 
 // How many steps the next round should have. Rounds grow with the work that's been done, since a
 // flow has to cross a whole region, and they stay a small part of it, so that little is wasted.
@@ -124,13 +140,14 @@ fn Solver.update_flows(
   claim @flows.size == edges.size
   claim if blend is :plain { are_within_capacities(@flows, edges, strength) }
 
-  rate = 0.5 / @balance
+  (rate, is_held) = (0.5 / @balance, @is_held[..])
   @flows.parallel_chunks(batch_size, (start, edit flows) => {
     for at, edit flow in flows {
       edge = edges[start + at]
       jump = round.jumps[start + at] + (reflected[edge.from] - reflected[edge.to])
       capacity = edge.capacity(strength)
-      next = (flow + rate * jump).clamp(-capacity, capacity)
+      growth = if is_held.get(start + at) == true { 0.0 } else { rate * jump }
+      next = (flow + growth).clamp(-capacity, capacity)
       flow = blend.apply(round.flows[start + at], flow, next)
     }
   })

@@ -37,3 +37,29 @@ test "rounding doesn't carry a finished answer away" {
   for _ in 0..100 { solver.run_round(problem, 1.5, 50) }
   expect model.primal_score(1.5, solver.estimate()).is_near(11.953125, 1e-12)
 }
+
+test "a held flow stays as it is while the others settle around it, until it's released" {
+  problem = problems.chain([0.0, 9.0, 30.0])
+  var solver = Solver(problem)
+  solver.hold([true, false], [-0.25, 0.0])
+  for _ in 0..20 { solver.run_round(problem, 1.0, 50) }
+  expect solver.flows == [-0.25, -1.0] and solver.estimate()[1].is_near(9.75, 1e-9)
+
+  solver.release()
+  for _ in 0..20 { solver.run_round(problem, 1.0, 50) }
+  expect solver.flows == [-1.0, -1.0]
+}
+
+test "a held flow still keeps to its capacity" {
+  problem = problems.chain([0.0, 9.0])
+  var solver = Solver(problem)
+  solver.hold([true], [5.0])
+  solver.run_round(problem, 1.0, 10)
+  expect solver.flows == [1.0]
+}
+
+test "only the named nodes take new values" {
+  var solver = Solver(problems.chain([0.0, 9.0, 30.0]))
+  solver.set_values([1], [1.0, 2.0, 3.0])
+  expect solver.estimate() == [0.0, 2.0, 30.0]
+}
