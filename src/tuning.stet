@@ -3,6 +3,7 @@
 
 import math
 import ./tree { Tree }
+import ./blocks { Blocks }
 import ./cutting { Cutter }
 import ./flatten { flatten }
 import ./incidence { Incidence }
@@ -166,11 +167,15 @@ fn tuned(problem: Problem, goal: Goal, first_aim: Aim) -> Fit {
   cuts_begin = iterations_before_cuts(problem.node_count(), as_tree is not none)
   var solver = Solver(problem), cutter: Cutter? = none, iterations = 0
   var aim = first_aim, search = Search(first_strength(problem, goal.noise)), search_began = 0
+
+  // A tree reaches the cuts so soon that its blocks can wait for them.
+  var blocks = if as_tree is none { Blocks(problem, solver.incidence) } else { none }
   loop {
     decreases max_iterations - iterations
 
     strength = search.strength()
     step_count = min(round_size(iterations - search_began), max_iterations - iterations)
+    if edit blocks is some(wide) { wide.prepare(problem, edit solver, strength, iterations) }
     solver.run_round(problem, strength, step_count)
     iterations += step_count
 

@@ -60,6 +60,30 @@ test "a picture is within its gap of the best, however early the work is cut off
   expect report.outcome == :out_of_iterations and report.iterations == options.max_iterations
 }
 
+// The picture's left 14 columns are unknown, and so is a share of the rest.
+fn coast(unknown_share: F64) -> Model {
+  var model = picture(36, 20, unknown_share)
+  for node, edit reading in model.readings {
+    if node % 36 < 14 { reading = none }
+  }
+
+  model
+}
+
+test "a picture with a block of unknown nodes is within its gap of the best" {
+  var model = coast(each(0.0, 0.3)), rng = random.new(6)
+  spread = each(0.0, 1.0)
+  for edit link in model.links { link.2 = (spread * rng.normal()).exp() }
+  expect checked_report(model, Options {}).outcome == :matched_noise
+  expect checked_report(model, Options { change_limit: 1.0 }).outcome == :at_limit
+}
+
+// The block is first solved after 30 iterations, and its flows are then scaled for other strengths.
+test "it's within its gap too if it's cut off while the block's flows are held" {
+  options = Options { max_iterations: each(31, 45, 70, 120), noise_tolerance: 1e-12 }
+  expect checked_report(coast(each(0.0, 0.3)), options).outcome == :out_of_iterations
+}
+
 test "a long signal, which takes the shortcut for trees, is within its gap of the best" {
   expect checked_report(picture(2000, 1, each(0.0, 0.3)), Options {}).outcome == :matched_noise
 }

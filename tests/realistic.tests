@@ -132,6 +132,25 @@ test "the most extreme numbers give values in range, and a gap that's a number" 
   }
 }
 
+test "the most extreme numbers do the same around a block of unknown nodes" (seed: u32) {
+  var rng = random.new(seed), values = List<F64?>.filled(60, none), links = denoise.grid([2, 30])
+  for node in 0..6 {
+    values[node] = extremes[rng.below(7)] * [1.0, -1.0][rng.below(2)]
+  }
+
+  values[59] = if rng.chance(0.5) { none } else { extremes[rng.below(7)] }
+  weights = [extremes[rng.below(7)], extremes[rng.below(7)], extremes[rng.below(7)]]
+  for edit link in links { link.weight = weights[rng.below(3)] }
+
+  noise = extremes[rng.between(1, 6)]
+  cleaned = denoise.clean_best_effort(values, links, noise, Options { max_iterations: 1500 })
+  expect cleaned.gap() >= 0.0
+  observed = values.filter_map(value => value)
+  for value in cleaned.values.filter_map(value => value) {
+    expect observed.any(low => low <= value) and observed.any(high => value <= high)
+  }
+}
+
 // One step of 5, halfway through the nodes, under noise of 1.
 fn noisy_step(node_count: Size) -> List<F64?> {
   var rng = random.new(3), values = List<F64?>()
