@@ -13,6 +13,10 @@ import ./solver { Solver }
 // Connected unknown nodes are a block if one of them is more than this many links from any reading.
 const depth = 8
 
+// In a graph with shortcuts no node is far from a reading. So any unknown nodes are a block if
+// there are more than this many nodes for each reading.
+const nodes_per_reading = 100
+
 // How many links a margin reaches out from its block.
 const margin = 12
 
@@ -42,7 +46,8 @@ pub type Blocks {
 pub fn Blocks.new(problem: Problem, incidence: Incidence) -> Blocks? {
   if problem.observed_count == problem.node_count() { return none }
   is_observed = problem.readings.map(reading => reading is not none)
-  is_deep = spread(problem, incidence, is_observed, depth, _ => true).map(is_near => not is_near)
+  reach = if problem.node_count() > nodes_per_reading * problem.observed_count { 0 } else { depth }
+  is_deep = spread(problem, incidence, is_observed, reach, _ => true).map(is_near => not is_near)
   if not is_deep.has(true) { return none }
 
   is_in_block = spread(problem, incidence, is_deep, is_deep.size, node => not is_observed[node])

@@ -1,3 +1,4 @@
+import /tests/model { Model }
 import /tests/problems
 
 // A signal of 100 that rises by 1 at each node, and is unknown in the gaps.
@@ -11,6 +12,16 @@ fn blocks_of(problem: Problem) -> Blocks? { Blocks(problem, Incidence(problem)) 
 
 expect blocks_of(with_gaps([])) is none
 expect blocks_of(with_gaps([(40, 56)])) is none
+
+test "with few enough readings, even their neighbors are a block" {
+  (node_count, has_block) = each((100, false), (101, true))
+  star = Model {
+    readings: [some(0.0)] + List.filled(node_count - 1, none),
+    links: List.filled_by(node_count - 1, at => (0, at + 1, 1.0)),
+  }
+
+  expect (blocks_of(problems.of_model(star)) is not none) == has_block
+}
 
 test "a block is a whole gap that's deep enough, and its margin may have other gaps" {
   blocks = blocks_of(with_gaps([(40, 57), (60, 62)])) else panic("node 48 is deep")
