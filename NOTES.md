@@ -33,7 +33,7 @@
 - What's removed is matched to the noise only by its size. Nothing tests whether it's patternless.
 - The cap is kept by the choice of strength, and no value is clipped to it. If several strengths would give a converged answer, any will do.
 - A `:flat` part's strength is infinite.
-- A tolerance or a noise that's finer than the floats can resolve, or links so weak that no finite strength removes enough, ends as out of iterations. So can a part with unknown nodes whose readings span more than about 1e10 times the noise, or one whose floats are too coarse to put a change just under the cap. Each uses all of `max_iterations` first.
+- A tolerance or a noise that's finer than the floats can resolve, or links so weak that no finite strength removes enough, ends as out of iterations. So can a part with unknown nodes whose readings span more than README.md's limit, or one whose floats are too coarse to put a change just under the cap. Each uses all of `max_iterations` first.
 - Regions and parts are numbered in the order of their first nodes.
 - A bad `caution` is reported ahead of any other bad input, and is refused even with a noise of 0.
 - Neighbors are compared by the means of their readings, even where a region would keep its cleaned value. Such a region can still be joined, if the joint mean is within the cap.

@@ -63,7 +63,18 @@ An outcome is `:matched_noise`, `:flat` (the part became its mean, which removed
 
 Values can be up to ±1e100, weights from 0 to 1e100, and the noise 0 or from 1e-100 to 1e100, so that squares fit in a float. There can be up to 2^32 nodes and 2^31 links.
 
-On four cores, a picture of 1000 × 1000 takes about 2 s and 330 MB, and one of 3000 × 3000 takes 17 s. Unknown nodes and very wide regions take longer: the smaller picture takes 11 s with 30% unknown, and 23 s with the noise overestimated by 10% and no cap. A part that meets the cap may need a second search for its strength, which takes that last one to about a minute. With a noise of 0 and uneven weights, filling in the two pictures takes about 1.5 s and 30 s.
+In a part with unknown nodes, floats also limit the *span* from its lowest reading to its highest. The gap counts the rounding at each unknown node times that span, so beyond this limit the part can run out of iterations:
+
+| Its weights | The span can be about | At the default `tolerance` |
+|-|-|-|
+| All the same | 1e15 × `tolerance` × noise | 1e10 × noise |
+| Uneven | 1e13 × `tolerance` × noise | 1e8 × noise |
+
+Those were measured with just a few readings, on pictures of up to 1000 × 1000 and strips up to 16,000 nodes long. The limit can be lower where readings are further apart than that, or where weights differ by many powers of ten. So mark a missing reading as `none`, and not with a huge number.
+
+On four cores, a picture of 1000 × 1000 takes about 2 s and 330 MB, and one of 3000 × 3000 takes 17 s. Unknown nodes and very wide regions take longer: the smaller picture takes 10 to 30 s with a scattered 30% unknown, and 23 s with the noise overestimated by 10% and no cap. A part that meets the cap may need a second search for its strength, which takes that last one to about a minute. With a noise of 0 and uneven weights, filling in the two pictures takes about 1.5 s and 30 s.
+
+A block of unknown nodes, such as the sea on a map, is solved by minimum cuts. With its left 40% unknown, the smaller picture takes 5 to 9 s, whether the noise is given or estimated, and the larger about 110 s. A lake or a strait takes about as long, and an island or many islands up to 20 s. Unknown nodes count as a block if one of them is more than 8 links from any reading, or if under 1% of their part's nodes have readings. Those cuts begin after 30 updates, and don't count toward `max_iterations`.
 
 An update moves flow only one link, so wide regions take many. A part with no cycle, such as a signal, takes a shortcut and usually needs about 100, and a repeated link doesn't count as a cycle. A part that's still going after `1000 + 4 × √nodes` updates, or 200 if it has no cycle, is finished exactly by minimum cuts. So a ring or a narrow strip of 100,000 values needs about 3,000 updates and a second or two. A `max_iterations` that's lower than that start leaves the cuts out.
 
@@ -180,10 +191,11 @@ It's also proved that cleaning a part can't loop forever, and that `grid` always
 
 ## What's only tested
 - That the gap's formula is the primal score less the dual score, and so a true bound. It's compared with a plain version on graphs of up to 20,000 nodes. The gap is computed in ordinary floats, so it's a bound up to rounding. It also needs a strength that isn't negative or NaN, which is only tested too.
-- That answers are within their gap of the best, whether they converged or were cut off. They're compared with a brute-force solver on five nodes, and with a separate one that uses minimum cuts on random graphs, signals, rings and strips of up to 3,000 values, and pictures of up to 18,000 nodes.
-- That it converges, on random graphs, long signals, rings and strips, weights of very different sizes, small bright features, and pictures of up to a million nodes. It doesn't where floats are too coarse, as when a part has unknown nodes and a reading that's 1e12 times the noise from the rest. So mark a missing reading as `none`, and not with a huge number.
+- That answers are within their gap of the best, whether they converged or were cut off. They're compared with a brute-force solver on five nodes, and with a separate one that uses minimum cuts on random graphs, signals, rings and strips of up to 3,000 values, and pictures of up to 18,000 nodes. One of those has a block of unknown nodes.
+- That it converges, on random graphs, long signals, rings and strips, weights of very different sizes, small bright features, blocks of unknown nodes, a few readings at the spans above, smooth readings with `none`, and pictures of up to a million nodes. It doesn't where floats are too coarse, as beyond those spans.
+- That masked maps of a million nodes take under 30 s. [slow/masks.stet](slow/masks.stet) times six shapes, and is run by hand.
 - That a part which stays well under the cap gets just the answer that it would with no cap.
-- That a `:flat` part's value is its mean, and which values unknown nodes take. With a noise of 0, those are compared with a plain search for the nearest reading.
+- That a part is flattened whenever its spread and the cap allow it, that its value is then its mean, and which values unknown nodes take. With a noise of 0, those are compared with a plain search for the nearest reading.
 - That the estimate is near the true noise, on one picture of 256 × 256. It's also compared with a plain model, on graphs of up to 30 nodes and on extreme numbers.
 - That a link's direction changes nothing, and that repeats give the same answer as one link of their total weight.
 - That `clean` and `clean_best_effort` don't panic, even on extreme numbers. Most indexes, and that no cleaned value is NaN, are checked at run time.
