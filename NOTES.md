@@ -1,7 +1,7 @@
 # Notes
 
 ## Open questions
-- Is it right that each part gets its own estimate of the noise? The ticket speaks of one median, but one for the whole graph would let a part change the answer for another, against rules 3 and 10. So a part's estimate uses only its own links, and a small part gets a rough one. A connected graph is just as the ticket says.
+None.
 
 ## Rules that must always hold
 1. Every node is in exactly one region, and a region is connected and has one value.

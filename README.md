@@ -98,10 +98,11 @@ the noise is about 0.4
 
 The estimate is the median of the absolute differences between linked readings, or the lower of the two in the middle. Two readings are linked if a link of positive weight joins their nodes directly. They count once, whatever the weight and however often the link is listed, and a link from a node to itself doesn't count. The median isn't scaled, so on normal noise it's about 5% low, which is the safe side. The estimate is 0 if there are no differences, or if the median is below 1e-100 or below 1e-12 times the largest absolute reading in its part. So readings that are smooth, or that differ only by rounding, can come back unchanged. A median above 1e100 gives 1e100.
 
-Each part gets its own estimate, so that none can change another's answer. It then gets just the values, report and segments that it would if you passed that number. To use one noise for all the parts, pass a number.
+Each part gets its own estimate, so that none can change another's answer. It then gets just the values, report and segments that it would if you passed that number. A part of just two linked readings has their difference as its estimate, and so becomes its mean, unless that estimate is 0. To use one noise for all the parts, pass a number.
 
 It has its limits:
 - It's rough with few readings, and so in a small part of a large graph. It's also rough for whole numbers with a noise of 3 or less.
+- Any even area, padded or saturated, lowers it. With the left 30% of a noisy picture padded with zeros, it's about half of the noise, which leaves hundreds of false segments. Mark such an area as unknown, or pass the noise.
 - It's 0 if most linked readings are equal, and then nothing is removed.
 - It's too low if neighbors share their noise, and too high on slopes or fine detail.
 - One huge reading, of more than 1e12 times the noise, makes it 0 and so leaves its whole part uncleaned. Mark that reading as unknown, or pass the noise.
@@ -196,7 +197,7 @@ It's also proved that cleaning a part can't loop forever, and that `grid` always
 - That masked maps of a million nodes take under 30 s. [slow/masks.stet](slow/masks.stet) times six shapes, and is run by hand.
 - That a part which stays well under the cap gets just the answer that it would with no cap.
 - That a part is flattened whenever its spread and the cap allow it, that its value is then its mean, and which values unknown nodes take. With a noise of 0, those are compared with a plain search for the nearest reading.
-- That the estimate is near the true noise, on one picture of 256 × 256. It's also compared with a plain model, on graphs of up to 30 nodes and on extreme numbers.
+- That the estimate is near the true noise, on two pictures of 256 × 256, one of them partly unknown. It's also compared with a plain model, on graphs of up to 30 nodes and on extreme numbers.
 - That a link's direction changes nothing, and that repeats give the same answer as one link of their total weight.
 - That `clean` and `clean_best_effort` don't panic, even on extreme numbers. Most indexes, and that no cleaned value is NaN, are checked at run time.
 - That a segment's value is its mean, that only pairs which the rule allows are joined, that none is left, and their order. Graphs of up to 30 nodes are compared with a plain model that joins in the exact order. On crowded graphs and a picture of 256 × 256, the model checks just the values and that no pair is left.

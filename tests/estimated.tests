@@ -64,6 +64,12 @@ test "with no two readings linked, unknown nodes take the nearest" {
   expect report_of(cleaned).noise == 0.0 and cleaned.values == [1.0, 1.0, 4.0, 4.0]
 }
 
+test "a part of just two linked readings becomes its mean" {
+  cleaned = cleaned_signal([0.0, 1000.0])
+  expect report_of(cleaned).noise == 1000.0 and report_of(cleaned).outcome == :flat
+  expect cleaned.values == [500.0, 500.0]
+}
+
 test "the estimate stops at the largest noise" {
   cleaned = cleaned_signal([1e100, -1e100])
   expect report_of(cleaned).noise == 1e100 and report_of(cleaned).outcome == :flat

@@ -1,4 +1,4 @@
-// A noisy picture with three features, of which `segment` should find just those.
+// Noisy pictures with a few features, of which `segment` should find just those.
 
 import denoise
 import random
@@ -48,4 +48,27 @@ test "its noise is estimated about 5% low, which still gives four segments" {
   segmented = denoise.segment(noisy_picture(), denoise.grid([256, 256]), none)
   expect segmented.cleaned.parts[0].report is some(report) and 0.93 <= report.noise <= 0.99
   expect segmented.segments.size == 4
+}
+
+// A disc of 30 on a ground of 20, with its left 30% replaced.
+fn padded_disc(padding: F64?) -> List<F64?> {
+  var rng = random.new(1), readings = List<F64?>()
+  for node in 0..256 * 256 {
+    (x, y) = (node % 256, node / 256)
+    level = rng.normal() + if F64(x - 128).hypot(F64(y - 128)) < 85.0 { 30.0 } else { 20.0 }
+    readings.push(if x < 77 { padding } else { level })
+  }
+
+  readings
+}
+
+test "padding halves the estimate, unless it's marked as unknown" {
+  set_time_limit(120s)
+  links = denoise.grid([256, 256])
+  padded = denoise.clean(padded_disc(0.0), links, none)
+  expect padded.parts[0].report is some(lowered) and 0.45 <= lowered.noise <= 0.55
+
+  masked = denoise.segment(padded_disc(none), links, none)
+  expect masked.cleaned.parts[0].report is some(report) and 0.93 <= report.noise <= 0.99
+  expect masked.segments.size == 2
 }
