@@ -74,9 +74,9 @@ Those were measured with just a few readings, on pictures of up to 1000 × 1000 
 
 On four cores, a picture of 1000 × 1000 takes about 2 s and 330 MB, and one of 3000 × 3000 takes 17 s. Unknown nodes and very wide regions take longer: the smaller picture takes 10 to 30 s with a scattered 30% unknown, and 23 s with the noise overestimated by 10% and no cap. A part that meets the cap may need a second search for its strength, which takes that last one to about a minute. With a noise of 0 and uneven weights, filling in the two pictures takes about 1.5 s and 30 s.
 
-A block of unknown nodes, such as the sea on a map, is solved by minimum cuts. With its left 40% unknown, the smaller picture takes 5 to 9 s, whether the noise is given or estimated, and the larger about 110 s. A lake or a strait takes about as long, and an island or many islands up to 20 s. Unknown nodes count as a block if one of them is more than 8 links from any reading, or if under 1% of their part's nodes have readings. Those cuts begin after 30 updates, and don't count toward `max_iterations`.
+A block of unknown nodes, such as the sea on a map, is solved by minimum cuts. With its left 40% unknown, the smaller picture takes 5 to 9 s, whether the noise is given or estimated, and the larger about 110 s. A lake or a strait takes about as long, and an island or many islands up to 20 s. In a part with a cycle, connected unknown nodes count as a block if one of them is more than 8 links from any reading, or if under 1% of their part's nodes have readings. Those cuts begin after 30 updates, and don't count toward `max_iterations`.
 
-An update moves flow only one link, so wide regions take many. A part with no cycle, such as a signal, takes a shortcut and usually needs about 100, and a repeated link doesn't count as a cycle. A part that's still going after `1000 + 4 × √nodes` updates, or 200 if it has no cycle, is finished exactly by minimum cuts. So a ring or a narrow strip of 100,000 values needs about 3,000 updates and a second or two. A `max_iterations` that's lower than that start leaves the cuts out.
+An update moves flow only one link, so wide regions take many. A part with no cycle, such as a signal, takes a shortcut and usually needs about 100, and a repeated link doesn't count as a cycle. A part that's still going after `1000 + 4 × √nodes` updates, or 200 if it has no cycle, is finished exactly by minimum cuts. So a ring or a narrow strip of 100,000 values needs about 3,000 updates and a second or two. A `max_iterations` that's lower than that start leaves these cuts out.
 
 ## Estimating the noise
 If you don't know the noise, pass `none` for it to `clean`, `clean_best_effort` or `segment`.

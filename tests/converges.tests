@@ -207,8 +207,7 @@ fn drawn_shape(edit rng: random.Rng) -> List<Link> {
   links
 }
 
-test "a few readings converge at the spans that README.md gives, for any tolerance" (seed: u32) {
-  set_time_limit(120s)
+fn clean_few_readings(seed: u32) {
   var rng = random.new(seed), values = List<F64?>.filled(2304, none)
   var links = drawn_shape(edit rng)
   is_even = rng.chance(0.5)
@@ -224,6 +223,15 @@ test "a few readings converge at the spans that README.md gives, for any toleran
 
   (values[rng.below(1000)], values[1000 + rng.below(1304)]) = (0.0, span)
   _ = iterations_needed(values, links, noise, Options { ..few_thousand, tolerance })
+}
+
+test "a few readings converge at the spans that README.md gives, for any tolerance" (seed: u32) {
+  set_time_limit(120s)
+  clean_few_readings(seed)
+}
+
+test "a few readings converge where shortcuts leave no node far from them" {
+  clean_few_readings(13_172_736)
 }
 
 // Whether a pixel of 64 × 64 is in a sea, a strait, a lake, or the sea around an island.
