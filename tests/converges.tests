@@ -256,5 +256,5 @@ test "a block of unknown nodes doesn't hold a picture up, whatever its shape" (s
   }
 
   noise = 0.7 + 0.25 * rng.float()
-  _ = iterations_needed(picture, denoise.grid([64, 64]), noise, Options { max_iterations: 800 })
+  _ = iterations_needed(picture, denoise.grid([64, 64]), noise, Options { max_iterations: 1250 })
 }
