@@ -8,22 +8,23 @@ pub module
 
 import ./src/input
 import ./src/link as linking
+import ./src/options
 import ./src/partition { Partition, groups_are_flat, has_connected_groups, lists_each_node_once }
 import ./src/parts { CleanedParts, clean_each, is_within_readings, own_items }
 import ./src/parts
+import ./src/report
 import ./src/rule { Settings }
 import ./src/segments {
   Labeled, is_labeled_alone, is_within_cap, label_each, numbers_are_ignored, part_bounds_node,
   settings_for,
 }
-import ./src/tuning
 
 pub type InputError = input.InputError
 pub type Link = linking.Link
-pub type Options = tuning.Options
-pub type Outcome = tuning.Outcome
+pub type Options = options.Options
+pub type Outcome = report.Outcome
 pub type Part = parts.Part
-pub type Report = tuning.Report
+pub type Report = report.Report
 
 // Links each cell of a grid to the next one along each axis, with a weight of 1. The first axis
 // runs fastest, so in `grid([width, height])` the cell at (x, y) is node `y * width + x`.

@@ -2,8 +2,8 @@
 
 import ./incidence { max_edges }
 import ./link { Link }
+import ./options { Options }
 import ./partition { max_nodes }
-import ./tuning { Options }
 
 // Scores are sums of squares. Outside these sizes they could overflow an F64, or a gap could
 // underflow to 0 and pass for convergence.

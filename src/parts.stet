@@ -4,10 +4,12 @@ import parallel
 import ./estimate { estimate_noise, is_estimate, is_resolvable }
 import ./input { is_valid_noise }
 import ./link { Link }
+import ./options { Options }
 import ./partition { Partition, has_connected_groups, lists_each_node_once }
 import ./problem { Edge, Problem }
 import ./repeats
-import ./tuning { Fit, Options, Report }
+import ./report { Report }
+import ./tuning { Fit }
 import ./tuning
 
 // Nodes that are connected to each other, and to no others.

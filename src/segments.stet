@@ -3,6 +3,7 @@
 import parallel
 import ./joining { join_all }
 import ./link { Link }
+import ./options { Options }
 import ./partition { Partition }
 import ./parts {
   Part, edges_by_group, is_within_readings, own_edges, own_items, positions_in_groups,
@@ -12,7 +13,6 @@ import ./problem { Edge }
 import ./repeats
 import ./rule { Rule, Settings, mean_is_within_cap }
 import ./tally { Tally }
-import ./tuning { Options }
 
 // Each node's label and value. Two nodes of a part have the same label if they're in one segment.
 pub data Labeled { labels: List<Size>, values: List<F64?> }
