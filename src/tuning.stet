@@ -1,18 +1,18 @@
 // Cleans one connected part, tuning the strength until what's removed is the size of the noise,
 // or until some reading has been moved as far as it may be.
 
-import math
 import ./tree { Tree }
 import ./blocks { Blocks }
 import ./cutting { Cutter }
 import ./flatten { flatten }
+import ./goal { Goal }
 import ./incidence { Incidence }
 import ./options { Options }
 import ./problem { Problem, Scores }
-import ./report { Outcome, Report, report_of }
+import ./report { Report, report_of }
 import ./scoring { are_flat_scores_of, are_scores_of, are_within_capacities, keeps_readings }
-import ./search { Search }
 import ./solver { Solver, round_size }
+import ./steering { Aim, Steering }
 
 pub data Fit { values: List<F64>, report: Report }
 
@@ -64,7 +64,8 @@ fn untouched(problem: Problem, goal: Goal) -> Fit {
 
   values = Incidence(problem).nearest_readings(problem).map(value => problem.into_range(value))
   scores = problem.scores(0.0, values, List.filled(problem.edges.size, 0.0))
-  Fit { values, report: report_of(goal.outcome(scores), goal.noise, 0.0, scores, 0) }
+  outcome = goal.outcome(scores) else :out_of_iterations
+  Fit { values, report: report_of(outcome, goal.noise, 0.0, scores, 0) }
 }
 
 // A tree usually converges in about 100 iterations, and a picture in a few for each node along its
@@ -74,20 +75,7 @@ fn iterations_before_cuts(node_count: Size, is_tree: Bool) -> Int {
   if is_tree { 200 } else { 1000 + 4 * node_count.isqrt() }
 }
 
-// What the search for a strength is steered by. The last two heed the noise as well as the cap.
-// Whichever it is, only the goal says when a part is done.
-type Aim =
-  // The cap is left out until it's seen to matter. A gap says far less about one node than about
-  // their average, so heeding it would slow every part down.
-  | noise
-  // The largest change is trusted to be no further off than the average one. On a large picture it
-  // settles early, and to be certain would take ten times as long.
-  | cap_on_trust
-  // Misplaced trust leaves a bracket with no answer in it, so a slow search ends up here.
-  | cap_for_certain
-
-// Each strength starts from where the last left off, and is only solved until it's seen to be
-// wrong.
+// Each strength starts from where the last left off.
 fn tuned(problem: Problem, goal: Goal, first_aim: Aim) -> Fit {
   proved require goal.options.max_iterations > 0
 
@@ -99,15 +87,15 @@ fn tuned(problem: Problem, goal: Goal, first_aim: Aim) -> Fit {
   as_tree = Tree(problem)
   cuts_begin = iterations_before_cuts(problem.node_count(), as_tree is not none)
   var solver = Solver(problem), cutter: Cutter? = none, iterations = 0
-  var aim = first_aim, search = Search(first_strength(problem, goal.noise)), search_began = 0
+  var steering = Steering(problem, goal, first_aim)
 
   // A tree reaches the cuts so soon that its blocks can wait for them.
   var blocks = if as_tree is none { Blocks(problem, solver.incidence) } else { none }
   loop {
     decreases max_iterations - iterations
 
-    strength = search.strength()
-    step_count = min(round_size(iterations - search_began), max_iterations - iterations)
+    strength = steering.strength()
+    step_count = min(round_size(iterations - steering.search_began), max_iterations - iterations)
     if edit blocks is some(wide) { wide.prepare(problem, edit solver, strength, iterations) }
     solver.run_round(problem, strength, step_count)
     iterations += step_count
@@ -128,28 +116,14 @@ fn tuned(problem: Problem, goal: Goal, first_aim: Aim) -> Fit {
     }
 
     Answer { values, scores } = take answer
-    outcome = goal.outcome(scores)
-    if outcome != :out_of_iterations or iterations == max_iterations {
+    reached = goal.outcome(scores)
+    if reached is not none or iterations == max_iterations {
+      outcome = reached else :out_of_iterations
       return Fit { values, report: report_of(outcome, goal.noise, strength, scores, iterations) }
     }
 
-    doubt = goal.doubt(scores, is_exact: cutter?.is_finished() else false)
-    next_aim: Aim = match aim {
-      :noise if goal.is_held_back_by_cap(scores, doubt) => :cap_on_trust
-      :cap_on_trust if search.is_slow() => :cap_for_certain
-      else => aim
-    }
-
-    if next_aim != aim {
-      // A bracket that was found for one aim may be wrong for the next, so the search starts anew,
-      // as if what's removed were in proportion to the strength.
-      search = Search(strength / goal.ratio(next_aim, scores.removed, scores.largest_change))
-      (aim, search_began) = (next_aim, iterations)
-      cutter = none
-    } else if goal.rules_out_strength(aim, scores, doubt) {
-      search.reject(goal.ratio(aim, scores.removed, scores.largest_change))
-      cutter = none
-    }
+    is_exact = cutter?.is_finished() else false
+    if steering.review(scores, is_exact, iterations) == :move_on { cutter = none }
   }
 }
 
@@ -192,83 +166,4 @@ fn Answer.refine(edit self, problem: Problem, tree: Tree, strength: F64, noise: 
     last_score = scores.primal
     values = flatten(problem, strength, values, flows, resolution * noise)
   }
-}
-
-// On a picture this is the noise itself, which is usually within a factor of 2 of the answer.
-fn first_strength(problem: Problem, noise: F64) -> F64 {
-  noise * 2.0 * F64(problem.node_count()) / math.sum_of(problem.edges, edge => edge.weight)
-}
-
-// What a part's scores have to meet.
-data Goal { noise: F64, options: Options, observed_count: Size }
-
-fn Goal.slack(self) -> F64 { @options.noise_tolerance * @noise }
-
-fn Goal.is_gap_met(self, scores: Scores) -> Bool {
-  scores.gap <= @options.tolerance * F64(@observed_count) * @noise * @noise
-}
-
-// A noise of 0 moves nothing, even if the limit is infinite.
-fn Goal.cap(self) -> F64 {
-  if @noise == 0.0 { 0.0 } else { @options.change_limit * @noise }
-}
-
-// What to report if the work stops at these scores.
-fn Goal.outcome(self, scores: Scores) -> Outcome {
-  if @is_gap_met(scores) { @outcome_by_changes(scores) } else { :out_of_iterations }
-}
-
-// What it would be if the gap were met.
-fn Goal.outcome_by_changes(self, scores: Scores) -> Outcome {
-  nearly = 1.0 - @options.noise_tolerance
-  if not scores.largest_change <= @cap() {
-    :out_of_iterations
-  } else if @is_matched(scores) {
-    :matched_noise
-  } else if scores.removed < nearly * @noise and scores.largest_change >= nearly * @cap() {
-    :at_limit
-  } else {
-    :out_of_iterations
-  }
-}
-
-fn Goal.is_matched(self, scores: Scores) -> Bool { (scores.removed - @noise).abs() <= @slack() }
-
-// How far the best values at this strength can be from those that were scored, at any one observed
-// node, and by root mean square. The misfit curves upward, so the gap limits both. An exact
-// answer's gap is only rounding, which more steps won't remove, so it's ignored.
-data Doubt { at_one_node: F64, on_average: F64 }
-
-fn Goal.doubt(self, scores: Scores, is_exact: Bool) -> Doubt {
-  squares = if is_exact { 0.0 } else { 2.0 * scores.gap }
-  Doubt { at_one_node: squares.sqrt(), on_average: (squares / F64(@observed_count)).sqrt() }
-}
-
-// Whether a strength that isn't too strong for the noise is too strong for the cap. A rough
-// answer can exceed the cap in passing, so it has to be certain, or one that would otherwise do.
-fn Goal.is_held_back_by_cap(self, scores: Scores, doubt: Doubt) -> Bool {
-  excess = scores.largest_change - @cap()
-  if @is_matched(scores) and @is_gap_met(scores) { return excess > 0.0 }
-  scores.removed - @noise <= @slack() and excess > doubt.at_one_node
-}
-
-// How much was removed, where 1 is just right. The largest change is aimed at the middle of the
-// range that `:at_limit` allows.
-fn Goal.ratio(self, aim: Aim, removed: F64, largest_change: F64) -> F64 {
-  if aim == :noise { return removed / @noise }
-  max(removed / @noise, largest_change / ((1.0 - @options.noise_tolerance / 2.0) * @cap()))
-}
-
-// Whether the scores miss the aim, on a side that the best values at this strength are on too, or
-// are trusted to be.
-fn Goal.rules_out_strength(self, aim: Aim, scores: Scores, doubt: Doubt) -> Bool {
-  Scores { removed, largest_change, .. } = scores
-  if aim == :noise {
-    return not @is_matched(scores) and (removed - @noise).abs() > doubt.on_average
-  }
-
-  margin = if aim == :cap_on_trust { doubt.on_average } else { doubt.at_one_node }
-  least = @ratio(aim, removed - doubt.on_average, largest_change - margin)
-  most = @ratio(aim, removed + doubt.on_average, largest_change + margin)
-  @outcome_by_changes(scores) == :out_of_iterations and (least >= 1.0 or most < 1.0)
 }
