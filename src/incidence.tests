@@ -5,9 +5,3 @@ test "a flow leaves one end of its edge and enters the other" {
   expect [0, 1, 2].map(node => incidence.outflow(node, [1.0, 5.0])) == [1.0, 4.0, -5.0]
   expect [0, 1, 2].map(node => incidence.degree(node)) == [1, 2, 1]
 }
-
-test "an unknown node starts from the reading that's the fewest links away" {
-  problem = problems.chain([none, 1.0, none, none, none, none, 7.0])
-  filled = Incidence(problem).readings_by_fewest_links(problem)
-  expect filled == [1.0, 1.0, 1.0, 1.0, 7.0, 7.0, 7.0]
-}

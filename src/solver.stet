@@ -5,6 +5,7 @@
 // is reflected and then drawn back toward where its round began (a restarted Halpern iteration).
 
 import parallel
+import ./fill { readings_by_fewest_links }
 import ./incidence { Incidence }
 import ./problem { Edge, Problem }
 import ./scoring { are_within_capacities, is_within_capacity }
@@ -30,7 +31,7 @@ pub type Solver {
 pub fn Solver.new(problem: Problem) -> Solver {
   incidence = Incidence(problem)
   Solver {
-    bases: incidence.readings_by_fewest_links(problem),
+    bases: readings_by_fewest_links(problem, incidence),
     shifts: List.filled(problem.node_count(), 0.0),
     flows: List.filled(problem.edges.size, 0.0),
     incidence,

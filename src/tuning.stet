@@ -2,6 +2,7 @@
 // or until some reading has been moved as far as it may be.
 
 import ./answer { Answer }
+import ./fill { nearest_readings }
 import ./goal { Goal }
 import ./incidence { Incidence }
 import ./methods { Methods }
@@ -57,7 +58,7 @@ fn untouched(problem: Problem, goal: Goal) -> Fit {
   claim result.report.is_justified(goal.observed_count, goal.noise, goal.options)
   claim keeps_readings(result.values, problem.readings)
 
-  values = Incidence(problem).nearest_readings(problem).map(value => problem.into_range(value))
+  values = nearest_readings(problem, Incidence(problem)).map(value => problem.into_range(value))
   scores = problem.scores(0.0, values, List.filled(problem.edges.size, 0.0))
   outcome = goal.outcome(scores) else :out_of_iterations
   Fit { values, report: report_of(outcome, goal.noise, 0.0, scores, 0) }
