@@ -71,7 +71,7 @@ fn spread(
     if front.is_empty() { break }
     for node in replace(edit front, []) {
       for end in incidence.ends_at(node) {
-        neighbor = problem.edges[end >> 1].other_end(node)
+        neighbor = end.neighbor(problem, node)
         if not is_marked[neighbor] and can_enter(neighbor) {
           is_marked[neighbor] = true
           front.push(neighbor)

@@ -142,7 +142,7 @@ fn Cutter.measure_distances(
   for at in 0..group.nodes.size {
     node = reached.get(at) else break
     for end in incidence.ends_at(node) {
-      neighbor = problem.edges[end >> 1].other_end(node)
+      neighbor = end.neighbor(problem, node)
       if @distances[neighbor] == unreached and @network.room(problem, end, -group.sign) > 0.0 {
         @distances[neighbor] = @distances[node] + 1
         reached.push(neighbor)
@@ -167,7 +167,7 @@ fn Cutter.sweep(
     for end in incidence.ends_at(node) {
       load = sign * @network.surpluses[node]
       if not load > 0.0 { break }
-      neighbor = problem.edges[end >> 1].other_end(node)
+      neighbor = end.neighbor(problem, node)
       room = @network.room(problem, end, sign)
       if not (room > 0.0 and @distances[neighbor] < @distances[node]) { continue }
 

@@ -51,7 +51,7 @@ fn pass_on(
   edit arrivals: Heap<Arrival>,
 ) {
   for end in incidence.ends_at(arrival.node) {
-    edge = problem.edges[end >> 1]
+    edge = problem.edges[end.edge()]
     node = edge.other_end(arrival.node)
     if filled[node] is none {
       distance = arrival.distance + 1.0 / edge.weight
@@ -81,7 +81,7 @@ pub fn readings_by_fewest_links(problem: Problem, incidence: Incidence) -> List<
       invariant filled[node] is not none
       invariant filled.count(reading => reading is none) + queue.size == left
 
-      neighbor = problem.edges[end >> 1].other_end(node)
+      neighbor = end.neighbor(problem, node)
       if filled[neighbor] is none {
         filled[neighbor] = filled[node]
         queue.push_back(neighbor)

@@ -5,7 +5,7 @@
 // those look for new parents. The rest of each tree is kept, so unknown nodes, which have nothing
 // of their own to send, are crossed far fewer times than by sweeps.
 
-import ./incidence { Incidence }
+import ./incidence { End, Incidence }
 import ./network { Network }
 import ./problem { Problem }
 
@@ -19,7 +19,7 @@ inline fn Side.sign(self) -> F64 {
 
 // `end` is the node's own end of the edge to its parent. An orphan has lost its parent.
 type Parent = root | orphan | by(Branch)
-data Branch { end: u32, node: u32 }
+data Branch { end: End, node: u32 }
 
 data Place {
   side: Side = :outside,
@@ -105,7 +105,7 @@ fn Forest.grow(
   Place { side, depth, seen_at, .. } = @places[node]
   if side == :loose { return none }
   for end in incidence.ends_at(node) {
-    neighbor = problem.edges[end >> 1].other_end(node)
+    neighbor = end.neighbor(problem, node)
     other = @places[neighbor]
     if other.side == :outside or not network.room(problem, end, side.sign()) > 0.0 { continue }
     if other.side != :loose and other.side != side { return Branch { end, node: neighbor } }
@@ -113,7 +113,7 @@ fn Forest.grow(
     // A neighbor that's known to be further from its root is taken too, to keep the paths short.
     // It can't be an ancestor, since each was seen later than this node or is nearer the root.
     if other.side == :loose or (other.seen_at <= seen_at and other.depth > depth + 1) {
-      parent = Parent.by(Branch { end: end ^ 1, node })
+      parent = Parent.by(Branch { end: end.opposite(), node })
       @places[neighbor] = Place { ..other, side, parent, depth: depth + 1, seen_at }
       if other.side == :loose { @wake(neighbor) }
     }
@@ -180,7 +180,7 @@ fn Forest.cut_off(edit self, node: u32) {
 fn Forest.rehome(edit self, problem: Problem, incidence: Incidence, network: Network, node: u32) {
   side = @places[node].side
   for end in incidence.ends_at(node) {
-    neighbor = problem.edges[end >> 1].other_end(node)
+    neighbor = end.neighbor(problem, node)
     if @places[neighbor].side != side or not network.room(problem, end, -side.sign()) > 0.0 {
       continue
     }
@@ -196,7 +196,7 @@ fn Forest.rehome(edit self, problem: Problem, incidence: Incidence, network: Net
   if @places[node].parent is not :orphan { return }
   @places[node].side = :loose
   for end in incidence.ends_at(node) {
-    neighbor = problem.edges[end >> 1].other_end(node)
+    neighbor = end.neighbor(problem, node)
     if @places[neighbor].side != side { continue }
     if network.room(problem, end, -side.sign()) > 0.0 { @wake(neighbor) }
     if @places[neighbor].parent is :by(branch) and branch.node == node {
