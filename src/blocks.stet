@@ -7,6 +7,7 @@
 
 import ./cutting { Cutter }
 import ./incidence { Incidence }
+import ./paths { finish_by_paths }
 import ./problem { Problem }
 import ./solver { Solver }
 
@@ -113,7 +114,7 @@ fn Blocks.solve(edit self, problem: Problem, edit solver: Solver, strength: F64,
   })
 
   var cutter = Cutter(problem, solver.incidence, strength, flows, @nodes)
-  work = cutter.finish_by_paths(problem, solver.incidence, @work_limit) else {
+  work = finish_by_paths(edit cutter, problem, solver.incidence, @work_limit) else {
     // The steps take the blocks back for good.
     solver.release()
     (@strength, @due) = (none, Int.max_value())

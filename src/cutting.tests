@@ -1,3 +1,5 @@
+import ./paths { finish_by_paths }
+import ./sweeps { Sweeper }
 import /tests/model { Halves, Sample }
 import /tests/problems
 
@@ -18,8 +20,12 @@ test "cuts reach the exact minimum, from any flows" (
 
   var cutter = Cutter(problem, incidence, strength, flows, problem.nodes())
   match each(Method.all) {
-    :sweeps => cutter.advance(problem, incidence, 100)
-    :paths => expect cutter.finish_by_paths(problem, incidence, 10_000) is not none
+    :sweeps => {
+      var sweeper = Sweeper(cutter)
+      sweeper.advance(problem, incidence, 100)
+      cutter = sweeper.cutter
+    }
+    :paths => expect finish_by_paths(edit cutter, problem, incidence, 10_000) is not none
   }
 
   expect cutter.is_finished()
@@ -28,28 +34,11 @@ test "cuts reach the exact minimum, from any flows" (
   expect model.dual_score(cutter.flows_within(problem, strength)).is_near(best, 1e-9)
 }
 
-test "a long line takes few sweeps, and they can be done a few at a time" {
-  problem = problems.chain(List.filled_by(5000, node => {
-    if node % 3 == 1 { none } else { some(F64(node)) }
-  }))
-
-  incidence = Incidence(problem)
-  var cutter =
-    Cutter(problem, incidence, 1e6, List.filled(problem.edges.size, 0.0), problem.nodes())
-  var at_once = copy cutter
-  cutter.advance(problem, incidence, 1)
-  expect not cutter.is_finished()
-
-  for _ in 0..100 { cutter.advance(problem, incidence, 1) }
-  at_once.advance(problem, incidence, 100)
-  expect cutter.is_finished() and at_once.is_finished() and cutter.levels == at_once.levels
-}
-
 test "solving some of the nodes keeps the flows that lead to the rest" {
   problem = problems.chain([0.0, 0.0, none, 9.0, 9.0])
   incidence = Incidence(problem)
   var cutter = Cutter(problem, incidence, 2.0, [-0.5, 0.0, 0.0, -1.5], [1, 2, 3])
-  expect cutter.finish_by_paths(problem, incidence, 100) is not none
+  expect finish_by_paths(edit cutter, problem, incidence, 100) is not none
   expect cutter.flows_within(problem, 2.0) == [-0.5, -2.0, -2.0, -1.5]
   expect cutter.levels[1] == 1.5 and cutter.levels[3] == 8.5
 }

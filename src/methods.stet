@@ -9,6 +9,7 @@ import ./cutting { Cutter }
 import ./problem { Problem }
 import ./scoring { are_scores_of }
 import ./solver { Solver }
+import ./sweeps { Sweeper }
 import ./tree { Tree }
 
 pub type Methods {
@@ -17,7 +18,7 @@ pub type Methods {
   tree: Tree?,
   blocks: Blocks?,
   // The cuts for the current strength, once they have begun.
-  cutter: Cutter? = none,
+  sweeper: Sweeper? = none,
   // How many steps the solver has taken, over all strengths.
   pub readonly iterations: Int = 0,
 }
@@ -59,18 +60,19 @@ fn Methods.advance_cuts(edit self, problem: Problem, strength: F64, sweep_count:
       and are_scores_of(exact.scores, problem, strength, exact.values)
   }
 
-  if @cutter is none and @iterations >= @iterations_before_cuts(problem) {
-    @cutter = Cutter(problem, @solver.incidence, strength, @solver.flows, problem.nodes())
+  if @sweeper is none and @iterations >= @iterations_before_cuts(problem) {
+    @sweeper = Sweeper(Cutter(problem, @solver.incidence, strength, @solver.flows, problem.nodes()))
   }
 
-  edit cutter = @cutter else return none
-  cutter.advance(problem, @solver.incidence, sweep_count)
+  edit sweeper = @sweeper else return none
+  sweeper.advance(problem, @solver.incidence, sweep_count)
+  cutter = sweeper.cutter
   if not cutter.is_finished() { return none }
   Answer(problem, strength, cutter.levels, cutter.flows_within(problem, strength), @noise)
 }
 
 // Whether the cuts have finished, so that more rounds at this strength would gain nothing.
-pub fn Methods.is_exact(self) -> Bool { @cutter?.is_finished() else false }
+pub fn Methods.is_exact(self) -> Bool { @sweeper?.cutter.is_finished() else false }
 
 // The cuts are only good for one strength. The other methods carry their work over to the next.
-pub fn Methods.drop_cuts(edit self) { @cutter = none }
+pub fn Methods.drop_cuts(edit self) { @sweeper = none }
