@@ -30,15 +30,21 @@ const iterations_per_pass = 3
 // A block is usually solved in a few hundred such passes at most.
 const max_passes = 5000
 
+type Stage =
+  | unsolved
+  | held(Hold)
+  // The cuts took too long, so the steps have the blocks back for good.
+  | given_up
+
+// The strength that the solver's held flows are for, and the iteration at which to solve them anew.
+data Hold { strength: F64, due: Int }
+
 pub type Blocks {
   // For each edge, whether it has an end in a block.
   is_held: List<Bool>,
   // The blocks and their margins.
   nodes: List<u32>,
-  // The strength that the solver's held flows are for, if it has any.
-  strength: F64? = none,
-  // The iteration at which to solve the blocks next.
-  due: Int = first_due,
+  stage: Stage = :unsolved,
   // The most nodes to visit in solving them once.
   work_limit: Int,
 }
@@ -96,12 +102,18 @@ pub fn Blocks.prepare(
   strength: F64,
   iterations: Int,
 ) {
-  // Flows that are scaled a long way up could dwarf the readings, or overflow.
-  if iterations >= @due or (@strength is some(before) and strength > 2.0 * before) {
-    @solve(problem, edit solver, strength, iterations)
-  } else if @strength is some(before) and strength != before {
-    solver.hold(@is_held, @rescaled(problem, solver.flows, before, strength))
-    @strength = strength
+  match @stage {
+    :unsolved => if iterations >= first_due { @solve(problem, edit solver, strength, iterations) }
+    :held(hold) => {
+      // Flows that are scaled a long way up could dwarf the readings, or overflow.
+      if iterations >= hold.due or strength > 2.0 * hold.strength {
+        @solve(problem, edit solver, strength, iterations)
+      } else if strength != hold.strength {
+        solver.hold(@is_held, @rescaled(problem, solver.flows, hold.strength, strength))
+        @stage = :held(Hold { ..hold, strength })
+      }
+    }
+    :given_up => {}
   }
 }
 
@@ -115,18 +127,17 @@ fn Blocks.solve(edit self, problem: Problem, edit solver: Solver, strength: F64,
 
   var cutter = Cutter(problem, solver.incidence, strength, flows, @nodes)
   work = finish_by_paths(edit cutter, problem, solver.incidence, @work_limit) else {
-    // The steps take the blocks back for good.
     solver.release()
-    (@strength, @due) = (none, Int.max_value())
+    @stage = :given_up
     return
   }
 
   solver.hold(@is_held, cutter.flows_within(problem, strength))
   solver.set_values(@nodes, cutter.levels)
-  @strength = strength
 
   // The steps get at least as long as the cuts took, and longer as the work goes on.
-  @due = iterations + iterations / 4 + iterations_per_pass * work.ceil_div(problem.edges.size)
+  due = iterations + iterations / 4 + iterations_per_pass * work.ceil_div(problem.edges.size)
+  @stage = :held(Hold { strength, due })
 }
 
 // What flows into an unknown node still flows out, and an edge that was full stays exactly full.

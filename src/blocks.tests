@@ -51,5 +51,5 @@ test "if the cuts take too long, the steps take the block back" {
     solver.run_round(problem, 1.0, 50)
   }
 
-  expect solver.flows[50].is_near(-1.0, 1e-6)
+  expect blocks.stage is :given_up and solver.flows[50].is_near(-1.0, 1e-6)
 }
