@@ -139,8 +139,8 @@ pub fn clean_best_effort(
   claim if succeeds { result.has_independent_parts(values, links, noise, options) }
 
   input.validate(values, links, noise, options)
-  joins = links.filter(link => link.weight > 0.0 and link.from != link.to)
-  with_regions(clean_each(values, joins, noise, options), links)
+  counted = links.filter(link => link.weight > 0.0 and link.from != link.to)
+  with_regions(clean_each(values, counted, noise, options), links)
 }
 
 fn with_regions(take cleaned: CleanedParts, links: [Link]) -> Cleaned {
@@ -219,9 +219,9 @@ pub fn segment(
   input.validate_caution(caution)
   cleaned = clean(values, links, noise, options)
   partition = Partition.of_groups(cleaned.part_of, cleaned.parts.map(part => part.nodes))
-  joins = links.filter(link => link.weight > 0.0 and link.from != link.to)
+  counted = links.filter(link => link.weight > 0.0 and link.from != link.to)
   settings = cleaned.parts.map(part => settings_for(part, options, caution))
-  labeled = label_each(partition, values, cleaned.values, joins, settings)
+  labeled = label_each(partition, values, cleaned.values, counted, settings)
   prove every node, level in cleaned.values {
     is_within_cap(level, values[node], settings[cleaned.part_of[node]])
   } by {
@@ -254,11 +254,11 @@ pub fn segment(
       segmented.values,
       values,
       segmented.cleaned.values,
-      joins,
+      counted,
       settings_for(part, options, caution),
     )
   } by {
-    numbers_are_ignored(part.nodes, labels, segmented.segment_of, joins)
+    numbers_are_ignored(part.nodes, labels, segmented.segment_of, counted)
   }
 
   segmented
@@ -342,12 +342,12 @@ fn with_segments(
 
 // The parts are just the sets of nodes that links of positive weight connect.
 spec fn Cleaned.has_true_parts(self, node_count: Size, links: [Link]) -> Bool {
-  joins = links.filter(link => link.weight > 0.0)
+  weighted = links.filter(link => link.weight > 0.0)
   @values.size == node_count
     and @part_of.size == node_count
     and lists_each_node_once(@part_of, @parts.map(part => part.nodes))
-    and (every link in joins { @part_of.get(link.from) == @part_of.get(link.to) })
-    and has_connected_groups(@part_of, joins)
+    and (every link in weighted { @part_of.get(link.from) == @part_of.get(link.to) })
+    and has_connected_groups(@part_of, weighted)
 }
 
 // Each node is in one region, and has its value. Linked nodes share a region if they share a value,
@@ -383,7 +383,7 @@ spec fn Cleaned.has_true_noise(self, readings: [F64?], links: [Link], noise: F64
     if part.report is some(report) {
       input.is_valid_noise(report.noise) and match noise {
         some(given) => identical(report.noise, given)
-        none => part.has_estimated_noise(readings, linking.joining(links))
+        none => part.has_estimated_noise(readings, linking.counted(links))
       }
     }
   }
@@ -394,7 +394,7 @@ spec fn Cleaned.is_justified(self, readings: [F64?], noise: F64?, options: Optio
 }
 
 spec fn Cleaned.is_scored(self, readings: [F64?], links: [Link]) -> Bool {
-  every part in @parts { part.is_scored(@values, readings, linking.joining(links)) }
+  every part in @parts { part.is_scored(@values, readings, linking.counted(links)) }
 }
 
 spec fn Cleaned.keeps_to_cap(self, readings: [F64?], options: Options) -> Bool {
@@ -409,7 +409,7 @@ spec fn Cleaned.has_independent_parts(
   options: Options,
 ) -> Bool {
   every part in @parts {
-    part.is_cleaned_alone(@values, readings, linking.joining(links), noise, options)
+    part.is_cleaned_alone(@values, readings, linking.counted(links), noise, options)
   }
 }
 
@@ -473,10 +473,10 @@ spec fn Segmented.has_independent_parts(
   options: Options,
   caution: F64,
 ) -> Bool {
-  joins = linking.joining(links)
+  counted = linking.counted(links)
   every part in @cleaned.parts {
     noise = part.report?.noise else 0.0
     settings = Settings { noise, change_limit: options.change_limit, caution }
-    is_labeled_alone(part.nodes, @segment_of, @values, readings, @cleaned.values, joins, settings)
+    is_labeled_alone(part.nodes, @segment_of, @values, readings, @cleaned.values, counted, settings)
   }
 }

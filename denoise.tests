@@ -41,7 +41,7 @@ test "an empty graph has nothing in it" {
   expect cleaned.values.is_empty() and cleaned.regions.is_empty() and cleaned.gap() == 0.0
 }
 
-test "a link of weight 0 joins nothing, and a part with no readings stays unknown" {
+test "a link of weight 0 connects nothing, and a part with no readings stays unknown" {
   links = [Link { from: 0, to: 1, weight: 0.0 }, Link { from: 1, to: 2 }, Link { from: 3, to: 3 }]
   cleaned = clean([4.0, none, none, 4.0], links, 1.0)
   expect cleaned.values == [4.0, none, none, 4.0]

@@ -1,7 +1,7 @@
 // Rules that compare two calls.
 
 import ./denoise { Link, Options, clean_best_effort, segment }
-import ./src/link { joining }
+import ./src/link { counted }
 import ./src/parts { own_edges, own_items }
 import ./src/segments { is_inside, settings_for }
 
@@ -26,8 +26,8 @@ pub proof fn a_part_depends_only_on_itself(
             own_items(twin.nodes, other_readings),
           )
             and identical(
-              own_edges(part.nodes, joining(links)),
-              own_edges(twin.nodes, joining(other_links)),
+              own_edges(part.nodes, counted(links)),
+              own_edges(twin.nodes, counted(other_links)),
             )
           if is_same_input {
             identical(part.report, twin.report)
@@ -57,11 +57,11 @@ pub proof fn segments_depend_only_on_their_part(
     if segment(other_readings, other_links, noise, options, caution) returns other {
       every part in one.cleaned.parts {
         every twin in other.cleaned.parts {
-          edges = own_edges(part.nodes, joining(links))
+          edges = own_edges(part.nodes, counted(links))
           is_same_input = identical(
             own_items(part.nodes, readings),
             own_items(twin.nodes, other_readings),
-          ) and identical(edges, own_edges(twin.nodes, joining(other_links)))
+          ) and identical(edges, own_edges(twin.nodes, counted(other_links)))
           if is_same_input {
             identical(own_items(part.nodes, one.values), own_items(twin.nodes, other.values))
               and every edge in edges {
@@ -116,7 +116,7 @@ pub proof fn an_estimate_segments_as_a_given_noise(
         every twin in given.cleaned.parts {
           if part.nodes == twin.nodes and identical(part.report?.noise, some(noise)) {
             identical(own_items(part.nodes, estimated.values), own_items(twin.nodes, given.values))
-              and every edge in own_edges(part.nodes, joining(links)) {
+              and every edge in own_edges(part.nodes, counted(links)) {
                 is_inside(edge, part.nodes, estimated.segment_of)
                   == is_inside(edge, twin.nodes, given.segment_of)
               }

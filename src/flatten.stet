@@ -1,4 +1,4 @@
-// Turns the solver's estimate, which is only nearly flat, into regions that are exactly flat.
+// Turns the solver's values, which are only nearly flat, into regions that are exactly flat.
 //
 // In the best answer, an edge whose flow is below its capacity has no jump, and each other flow
 // runs downhill. So the flows say where the regions are, and a region's level follows from its
@@ -7,8 +7,8 @@
 import graph { UnionFind }
 import ./problem { Problem }
 
-// Merging two regions can call for another merge. A few passes settle a good estimate, and a poor
-// one isn't worth more.
+// Merging two regions can call for another merge. A few passes settle good values, and poor ones
+// aren't worth more.
 const merge_passes = 64
 const passes_before_sorting = 16
 
@@ -22,7 +22,7 @@ data Border { upper: u32, lower: u32, flow: F64 }
 pub fn flatten(
   problem: Problem,
   strength: F64,
-  estimate: [F64],
+  rough_values: [F64],
   flows: [F64],
   resolution: F64,
 ) -> List<F64> {
@@ -40,7 +40,7 @@ pub fn flatten(
     }
   }
 
-  var regions = Regions(problem, sets, borders, estimate)
+  var regions = Regions(problem, sets, borders, rough_values)
   regions.settle(edit borders, resolution)
   if problem.observed_count < problem.node_count() {
     regions.absorb_unobserved(problem)
@@ -49,24 +49,24 @@ pub fn flatten(
     regions.settle(edit borders, resolution)
   }
 
-  regions.sets.labels(estimate.size).map(root => problem.into_range(regions.levels[root]))
+  regions.sets.labels(rough_values.size).map(root => problem.into_range(regions.levels[root]))
 }
 
 // A region's level is the mean of its readings, less its outflow shared among them. One that has no
-// readings stays where the estimate has it.
+// readings stays at its root's rough value.
 fn Regions.new(
   problem: Problem,
   take sets: UnionFind,
   borders: [Border],
-  estimate: [F64],
+  rough_values: [F64],
 ) -> Regions {
-  roots = sets.labels(estimate.size)
+  roots = sets.labels(rough_values.size)
 
-  // Sums are taken from the root's estimate, so that a large level doesn't round them off.
+  // Sums are taken from the root's rough value, so that a large level doesn't round them off.
   var totals = List.filled(roots.size, 0.0), observed_counts = List.filled(roots.size, 0)
   for node, root in roots {
     if problem.readings[node] is some(reading) {
-      totals[root] += reading - estimate[root]
+      totals[root] += reading - rough_values[root]
       observed_counts[root] += 1
     }
   }
@@ -76,7 +76,7 @@ fn Regions.new(
     totals[roots[border.lower]] += border.flow
   }
 
-  var levels = copy estimate
+  var levels = copy rough_values
   for root, count in observed_counts {
     if count > 0 { levels[root] += totals[root] / F64(count) }
   }

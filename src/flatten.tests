@@ -2,7 +2,7 @@ import ./solver { Solver }
 import /tests/model { Halves, Model, Sample }
 import /tests/problems
 
-test "the right flows give the exact answer from a rough estimate" {
+test "the right flows give the exact answer from rough values" {
   problem = problems.chain([0.0, 1.0, 9.0, 10.0])
   values = flatten(problem, 2.0, [1.0, 2.0, 8.0, 9.0], [-1.5, -2.0, -1.5], 0.0)
   expect values == [1.5, 1.5, 8.5, 8.5]
@@ -35,12 +35,12 @@ test "flattened values are the best ones, with exactly their ties" (
   var solver = Solver(problem)
   for _ in 0..1000 {
     solver.run_round(problem, strength, 50)
-    if model.primal_score(strength, solver.estimate()) - model.dual_score(solver.flows) < 1e-11 {
+    if model.primal_score(strength, solver.values()) - model.dual_score(solver.flows) < 1e-11 {
       break
     }
   }
 
-  values = flatten(problem, strength, solver.estimate(), solver.flows, 1e-9)
+  values = flatten(problem, strength, solver.values(), solver.flows, 1e-9)
   expect model.primal_score(strength, values).is_near(model.best_score(strength), 1e-9)
   for (from, to, _) in model.links {
     expect values[from] == values[to] or not values[from].is_near(values[to], 1e-9)

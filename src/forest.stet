@@ -17,11 +17,14 @@ inline fn Side.sign(self) -> F64 {
   if self == :giving { 1.0 } else { -1.0 }
 }
 
-// `end` is the node's own end of the edge to its parent. An orphan has lost its parent.
-type Parent = root | orphan | by(Branch)
-data Branch { end: End, node: u32 }
+// The way from a node to a neighbor: the first one's own end of their edge, and the neighbor.
+data Hop { end: End, node: u32 }
 
-data Place {
+// An orphan has lost its parent.
+type Parent = root | orphan | by(Hop)
+
+// What the forest knows of one node.
+data Member {
   side: Side = :outside,
   parent: Parent = :orphan,
   is_growing: Bool = false,
@@ -31,7 +34,7 @@ data Place {
 }
 
 pub type Forest {
-  places: List<Place>,
+  members: List<Member>,
   // The nodes whose trees may be able to grow from them.
   growing: Deque<u32> = Deque(),
   orphans: Deque<u32> = Deque(),
@@ -41,7 +44,7 @@ pub type Forest {
 }
 
 pub fn Forest.new(node_count: Size) -> Forest {
-  Forest { places: List.filled(node_count, Place {}) }
+  Forest { members: List.filled(node_count, Member {}) }
 }
 
 // The nodes that what's left of the surplus can still reach, and the others.
@@ -59,9 +62,9 @@ pub fn Forest.cut(
 ) -> Cut? {
   for node in nodes {
     surplus = network.surpluses[node]
-    @places[node] = Place { side: :loose }
+    @members[node] = Member { side: :loose }
     if surplus != 0.0 {
-      @places[node] = Place { side: if surplus > 0.0 { :giving } else { :taking }, parent: :root }
+      @members[node] = Member { side: if surplus > 0.0 { :giving } else { :taking }, parent: :root }
       @wake(node)
     }
   }
@@ -76,13 +79,13 @@ pub fn Forest.cut(
       if @grow(problem, incidence, network, node) is some(bridge) {
         @send_across(problem, edit network, node, bridge)
       } else {
-        @places[node].is_growing = false
+        @members[node].is_growing = false
         _ = @growing.pop_front()
       }
     } else {
-      upper = nodes.filter(node => @places[node].side == :giving)
-      lower = nodes.filter(node => @places[node].side != :giving)
-      for node in nodes { @places[node] = Place {} }
+      upper = nodes.filter(node => @members[node].side == :giving)
+      lower = nodes.filter(node => @members[node].side != :giving)
+      for node in nodes { @members[node] = Member {} }
       return Cut { upper, lower }
     }
   }
@@ -91,7 +94,7 @@ pub fn Forest.cut(
 }
 
 fn Forest.wake(edit self, node: u32) {
-  if not replace(edit @places[node].is_growing, true) { @growing.push_back(node) }
+  if not replace(edit @members[node].is_growing, true) { @growing.push_back(node) }
 }
 
 // Takes the node's loose neighbors into its tree, unless it first meets a tree of the other kind.
@@ -101,20 +104,20 @@ fn Forest.grow(
   incidence: Incidence,
   network: Network,
   node: u32,
-) -> Branch? {
-  Place { side, depth, seen_at, .. } = @places[node]
+) -> Hop? {
+  Member { side, depth, seen_at, .. } = @members[node]
   if side == :loose { return none }
   for end in incidence.ends_at(node) {
     neighbor = end.neighbor(problem, node)
-    other = @places[neighbor]
+    other = @members[neighbor]
     if other.side == :outside or not network.room(problem, end, side.sign()) > 0.0 { continue }
-    if other.side != :loose and other.side != side { return Branch { end, node: neighbor } }
+    if other.side != :loose and other.side != side { return Hop { end, node: neighbor } }
 
     // A neighbor that's known to be further from its root is taken too, to keep the paths short.
     // It can't be an ancestor, since each was seen later than this node or is nearer the root.
     if other.side == :loose or (other.seen_at <= seen_at and other.depth > depth + 1) {
-      parent = Parent.by(Branch { end: end.opposite(), node })
-      @places[neighbor] = Place { ..other, side, parent, depth: depth + 1, seen_at }
+      parent = Parent.by(Hop { end: end.opposite(), node })
+      @members[neighbor] = Member { ..other, side, parent, depth: depth + 1, seen_at }
       if other.side == :loose { @wake(neighbor) }
     }
   }
@@ -123,14 +126,8 @@ fn Forest.grow(
 }
 
 // Sends all that fits between the node's root and the root of the node across the bridge.
-fn Forest.send_across(
-  edit self,
-  problem: Problem,
-  edit network: Network,
-  node: u32,
-  bridge: Branch,
-) {
-  sign = @places[node].side.sign()
+fn Forest.send_across(edit self, problem: Problem, edit network: Network, node: u32, bridge: Hop) {
+  sign = @members[node].side.sign()
   load = min(
     network.room(problem, bridge.end, sign),
     min(@room_to_root(problem, network, node), @room_to_root(problem, network, bridge.node)),
@@ -143,12 +140,12 @@ fn Forest.send_across(
 }
 
 fn Forest.room_to_root(self, problem: Problem, network: Network, start: u32) -> F64 {
-  sign = @places[start].side.sign()
+  sign = @members[start].side.sign()
   var node = start, room = F64.infinity()
-  for _ in 0..@places.size {
-    :by(branch) = @places[node].parent else break
-    room = min(room, network.room(problem, branch.end, -sign))
-    node = branch.node
+  for _ in 0..@members.size {
+    :by(hop) = @members[node].parent else break
+    room = min(room, network.room(problem, hop.end, -sign))
+    node = hop.node
   }
 
   min(room, sign * network.surpluses[node])
@@ -156,13 +153,13 @@ fn Forest.room_to_root(self, problem: Problem, network: Network, start: u32) -> 
 
 // Orphans each node whose edge this fills, and the root if it has nothing left.
 fn Forest.send_to_root(edit self, problem: Problem, edit network: Network, start: u32, load: F64) {
-  sign = @places[start].side.sign()
+  sign = @members[start].side.sign()
   var node = start
-  for _ in 0..@places.size {
-    :by(branch) = @places[node].parent else break
-    network.send(problem, branch.end, -sign, load)
-    if not network.room(problem, branch.end, -sign) > 0.0 { @cut_off(node) }
-    node = branch.node
+  for _ in 0..@members.size {
+    :by(hop) = @members[node].parent else break
+    network.send(problem, hop.end, -sign, load)
+    if not network.room(problem, hop.end, -sign) > 0.0 { @cut_off(node) }
+    node = hop.node
     @work += 1
   }
 
@@ -172,35 +169,35 @@ fn Forest.send_to_root(edit self, problem: Problem, edit network: Network, start
 
 // Those nearest the root go first, since the others may find a way through them.
 fn Forest.cut_off(edit self, node: u32) {
-  @places[node].parent = :orphan
+  @members[node].parent = :orphan
   @orphans.push_front(node)
 }
 
 // Gives an orphan the neighbor that's nearest to a root, or else sets it loose.
 fn Forest.rehome(edit self, problem: Problem, incidence: Incidence, network: Network, node: u32) {
-  side = @places[node].side
+  side = @members[node].side
   for end in incidence.ends_at(node) {
     neighbor = end.neighbor(problem, node)
-    if @places[neighbor].side != side or not network.room(problem, end, -side.sign()) > 0.0 {
+    if @members[neighbor].side != side or not network.room(problem, end, -side.sign()) > 0.0 {
       continue
     }
 
     depth = @depth_of(neighbor) else continue
-    edit place = @places[node]
-    if place.parent is :orphan or depth + 1 < place.depth {
-      parent = Parent.by(Branch { end, node: neighbor })
-      place = Place { ..place, parent, depth: depth + 1, seen_at: @path_count }
+    edit member = @members[node]
+    if member.parent is :orphan or depth + 1 < member.depth {
+      parent = Parent.by(Hop { end, node: neighbor })
+      member = Member { ..member, parent, depth: depth + 1, seen_at: @path_count }
     }
   }
 
-  if @places[node].parent is not :orphan { return }
-  @places[node].side = :loose
+  if @members[node].parent is not :orphan { return }
+  @members[node].side = :loose
   for end in incidence.ends_at(node) {
     neighbor = end.neighbor(problem, node)
-    if @places[neighbor].side != side { continue }
+    if @members[neighbor].side != side { continue }
     if network.room(problem, end, -side.sign()) > 0.0 { @wake(neighbor) }
-    if @places[neighbor].parent is :by(branch) and branch.node == node {
-      @places[neighbor].parent = :orphan
+    if @members[neighbor].parent is :by(hop) and hop.node == node {
+      @members[neighbor].parent = :orphan
       @orphans.push_back(neighbor)
     }
   }
@@ -210,22 +207,22 @@ fn Forest.rehome(edit self, problem: Problem, incidence: Incidence, network: Net
 // that way, so that it isn't followed again before the next path is sent.
 fn Forest.depth_of(edit self, start: u32) -> u32? {
   var node = start, climbed: u32 = 0
-  for _ in 0..@places.size {
+  for _ in 0..@members.size {
     @work += 1
-    if @places[node].seen_at == @path_count { break }
-    match @places[node].parent {
+    if @members[node].seen_at == @path_count { break }
+    match @members[node].parent {
       :orphan => return none
       :root => break
-      :by(branch) => (node, climbed) = (branch.node, climbed + 1)
+      :by(hop) => (node, climbed) = (hop.node, climbed + 1)
     }
   }
 
-  depth = @places[node].depth + climbed
+  depth = @members[node].depth + climbed
   node = start
   for step in 0..=climbed {
-    edit place = @places[node]
-    (place.depth, place.seen_at) = (depth - step, @path_count)
-    if place.parent is :by(branch) { node = branch.node }
+    edit member = @members[node]
+    (member.depth, member.seen_at) = (depth - step, @path_count)
+    if member.parent is :by(hop) { node = hop.node }
   }
 
   depth

@@ -4,12 +4,12 @@ import ./incidence { max_edges }
 import ./input { InputError }
 import ./partition { max_nodes }
 
-// Joins two nodes, in no particular direction. The larger the weight, the more a jump between their
-// values costs.
+// Connects two nodes, in no particular direction. The larger the weight, the more a jump between
+// their values costs.
 pub data Link { from: Int, to: Int, weight: F64 = 1.0 }
 
-// The links that can affect a score.
-pub spec fn joining(links: [Link]) -> [Link] {
+// The links that count, since they can affect a score.
+pub spec fn counted(links: [Link]) -> [Link] {
   links.filter(link => link.weight > 0.0 and link.from != link.to)
 }
 

@@ -41,7 +41,7 @@ pub fn Methods.run_round(edit self, problem: Problem, strength: F64, step_count:
   @solver.run_round(problem, strength, step_count)
   @iterations += step_count
 
-  var answer = Answer(problem, strength, @solver.estimate(), @solver.flows, @noise)
+  var answer = Answer(problem, strength, @solver.values(), @solver.flows, @noise)
   if @tree is some(tree) { answer.refine(problem, tree, strength, @noise) }
   exact = @advance_cuts(problem, strength, step_count) else return answer
   if exact.scores.gap < answer.scores.gap { exact } else { answer }

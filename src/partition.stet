@@ -14,7 +14,7 @@ pub type Partition {
 }
   claim lists_each_node_once(@group_of, @groups)
 
-// Puts two nodes in the same group if a path of links joins them. It ignores the links' weights.
+// Puts two nodes in the same group if a path of links connects them. It ignores the links' weights.
 pub fn Partition.new(node_count: Size, links: [Link]) -> Partition {
   require node_count <= max_nodes
   require every link in links { 0 <= link.from < node_count and 0 <= link.to < node_count }

@@ -8,7 +8,7 @@ expect Partition(0, []).groups.is_empty()
 
 type Node = Int where 0 <= it < 8
 
-test "two nodes share a group just if a path joins them" (pairs: List<(Node, Node)>) {
+test "two nodes share a group just if a path connects them" (pairs: List<(Node, Node)>) {
   var reaches = List.filled_by(8, a => List.filled_by(8, b => a == b))
   for (a, b) in pairs {
     reaches[a][b] = true

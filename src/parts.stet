@@ -169,7 +169,7 @@ proof fn reports_bind_values(
 
 pub data CleanedParts { values: List<F64?>, part_of: List<Size>, parts: List<Part> }
 
-// The input has to be valid, and each link has to join two different nodes with a positive weight.
+// The input has to be valid, and each link has to be one that counts.
 pub fn clean_each(readings: [F64?], links: [Link], noise: F64?, options: Options) -> CleanedParts {
   claim result.values.size == readings.size and result.part_of.size == readings.size
   claim lists_each_node_once(result.part_of, result.parts.map(part => part.nodes))

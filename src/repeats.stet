@@ -1,4 +1,4 @@
-// Adds up the edges that join the same two nodes. Left apart they'd form a cycle, and a signal
+// Adds up the edges that connect the same two nodes. Left apart they'd form a cycle, and a signal
 // would then lose the shortcut for trees, without which it may not converge.
 
 import ./problem { Edge }
@@ -57,24 +57,24 @@ fn added_up(edges: [Edge]) -> List<Edge> {
 
 fn ends_of(edge: Edge) -> (u32, u32) { (min(edge.from, edge.to), max(edge.from, edge.to)) }
 
-// There's one sum for each pair of nodes that the edges join, and it has their total weight.
+// There's one sum for each pair of nodes that the edges connect, and it has their total weight.
 pub spec fn are_sums_of(sums: [Edge], edges: [Edge]) -> Bool {
   (every edge in edges {
-    any sum in sums { joins_same_nodes(edge, sum) }
+    any sum in sums { have_same_ends(edge, sum) }
   })
     and has_no_repeats(sums)
     and every sum in sums {
-      repeats = edges.filter(edge => joins_same_nodes(edge, sum))
+      repeats = edges.filter(edge => have_same_ends(edge, sum))
       repeats.size > 0 and identical(sum.weight, repeats.sum(edge => edge.weight))
     }
 }
 
 spec fn has_no_repeats(edges: [Edge]) -> Bool {
   every at, edge in edges {
-    every earlier in edges[..at] { not joins_same_nodes(earlier, edge) }
+    every earlier in edges[..at] { not have_same_ends(earlier, edge) }
   }
 }
 
-spec fn joins_same_nodes(a: Edge, b: Edge) -> Bool {
+spec fn have_same_ends(a: Edge, b: Edge) -> Bool {
   (a.from == b.from and a.to == b.to) or (a.from == b.to and a.to == b.from)
 }

@@ -2,7 +2,8 @@
 
 import ./tally { Tally }
 
-// What the caller chose.
+// What one part is joined for. The noise is the one that it was cleaned for, which may be an
+// estimate, and the caller chose the other two.
 pub data Settings { noise: F64, change_limit: F64, caution: F64 }
 
 pub type Rule {

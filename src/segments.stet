@@ -100,8 +100,8 @@ pub proof fn part_bounds_node(
   claim is_within_cap(levels[node], readings[node], settings_for(part, options, caution))
 }
 
-// `levels` are the cleaned values, and `settings` has an item for each part. Each link has to join
-// two different nodes of a part, with a positive weight.
+// `levels` are the cleaned values, and `settings` has an item for each part. Each link has to be
+// one that counts.
 pub fn label_each(
   parts: Partition,
   readings: [F64?],

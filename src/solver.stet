@@ -39,7 +39,7 @@ pub fn Solver.new(problem: Problem) -> Solver {
 }
 
 // The values so far. They may be a little outside the readings' range.
-pub fn Solver.estimate(self) -> [F64] { @bases }
+pub fn Solver.values(self) -> [F64] { @bases }
 
 // Replaces the flows, and holds those of the marked edges still, within their capacities.
 pub fn Solver.hold(edit self, is_held: [Bool], take flows: List<F64>) {
@@ -65,7 +65,7 @@ pub fn Solver.run_round(edit self, problem: Problem, strength: F64, step_count: 
 
   claim are_within_capacities(@flows, problem.edges, strength)
 
-  round = Round {
+  anchor = Anchor {
     shifts: @shifts,
     flows: @flows,
     targets: List.filled_by(@bases.size, node => problem.readings[node].map(y => y - @bases[node])),
@@ -78,18 +78,18 @@ pub fn Solver.run_round(edit self, problem: Problem, strength: F64, step_count: 
 
     // The last step is a plain one, since a reflection can overshoot a capacity.
     blend = if step < step_count { Blend.reflect(F64(step) / F64(step + 1)) } else { :plain }
-    @update_shifts(round, blend, edit reflected)
-    @update_flows(problem.edges, strength, round, blend, reflected)
+    @update_shifts(anchor, blend, edit reflected)
+    @update_flows(problem.edges, strength, anchor, blend, reflected)
   }
 
   @steps_taken += step_count
-  @rebalance(round, step_count)
+  @rebalance(anchor, step_count)
   @rebase()
 }
 
-// Where a round began. `targets` are the shifts that would reach the readings, and `jumps` are
-// between the bases.
-data Round { shifts: List<F64>, flows: List<F64>, targets: List<F64?>, jumps: List<F64> }
+// Where a round began, which its steps are drawn back toward. `targets` are the shifts that would
+// reach the readings, and `jumps` are between the bases.
+data Anchor { shifts: List<F64>, flows: List<F64>, targets: List<F64?>, jumps: List<F64> }
 
 // How a step's result is used. A reflection says how much of it is kept against the round's start.
 type Blend = plain | reflect(F64)
@@ -102,8 +102,8 @@ inline fn Blend.apply(self, first: F64, before: F64, after: F64) -> F64 {
 }
 
 // The primal update: each value gives way to its outflow, and is pulled toward its reading.
-fn Solver.update_shifts(edit self, round: Round, blend: Blend, edit reflected: [F64]) {
-  require round.shifts.size == @shifts.size, round.targets.size == @shifts.size
+fn Solver.update_shifts(edit self, anchor: Anchor, blend: Blend, edit reflected: [F64]) {
+  require anchor.shifts.size == @shifts.size, anchor.targets.size == @shifts.size
   require reflected.size == @shifts.size
 
   (incidence, flows, balance) = (@incidence, @flows[..], @balance)
@@ -114,14 +114,14 @@ fn Solver.update_shifts(edit self, round: Round, blend: Blend, edit reflected: [
       node = batch * batch_size + at
       outflow = incidence.outflow(node, flows)
       degree = F64(incidence.degree(node))
-      change = if round.targets[node] is some(target) {
+      change = if anchor.targets[node] is some(target) {
         balance * (target - shift - outflow) / (degree + balance)
       } else {
         -balance * outflow / degree
       }
 
       reflections[at] = shift + 2.0 * change
-      shift = blend.apply(round.shifts[node], shift, shift + change)
+      shift = blend.apply(anchor.shifts[node], shift, shift + change)
     }
   })
 }
@@ -131,11 +131,13 @@ fn Solver.update_flows(
   edit self,
   edges: [Edge],
   strength: F64,
-  round: Round,
+  anchor: Anchor,
   blend: Blend,
   reflected: [F64],
 ) {
-  require @flows.size == edges.size, round.flows.size == edges.size, round.jumps.size == edges.size
+  require @flows.size == edges.size,
+    anchor.flows.size == edges.size,
+    anchor.jumps.size == edges.size
   proved require every edge in edges { edge.from < reflected.size and edge.to < reflected.size }
 
   claim @flows.size == edges.size
@@ -145,11 +147,11 @@ fn Solver.update_flows(
   @flows.parallel_chunks(batch_size, (start, edit flows) => {
     for at, edit flow in flows {
       edge = edges[start + at]
-      jump = round.jumps[start + at] + (reflected[edge.from] - reflected[edge.to])
+      jump = anchor.jumps[start + at] + (reflected[edge.from] - reflected[edge.to])
       capacity = edge.capacity(strength)
       growth = if is_held.get(start + at) == true { 0.0 } else { rate * jump }
       next = (flow + growth).clamp(-capacity, capacity)
-      flow = blend.apply(round.flows[start + at], flow, next)
+      flow = blend.apply(anchor.flows[start + at], flow, next)
     }
   })
 }
@@ -164,17 +166,17 @@ fn Solver.rebase(edit self) {
 }
 
 // Gives the longer steps to the side that has further to go, judging by the last round.
-fn Solver.rebalance(edit self, round: Round, step_count: Size) {
+fn Solver.rebalance(edit self, anchor: Anchor, step_count: Size) {
   // These are sums of squares, weighted as the steps are.
   var value_travel = 0.0, flow_travel = 0.0, value_size = 0.0, flow_size = 0.0
   for node, shift in @shifts {
     degree = F64(@incidence.degree(node))
-    value_travel += degree * (shift - round.shifts[node]).powi(2)
+    value_travel += degree * (shift - anchor.shifts[node]).powi(2)
     value_size += degree * shift * shift
   }
 
   for at, flow in @flows {
-    flow_travel += 2.0 * (flow - round.flows[at]).powi(2)
+    flow_travel += 2.0 * (flow - anchor.flows[at]).powi(2)
     flow_size += 2.0 * flow * flow
   }
 

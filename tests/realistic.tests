@@ -207,7 +207,7 @@ test "large parts get just what they would alone, whether or not the others conv
     links += own_links.map(link => Link { from: 3 * link.from + turn, to: 3 * link.to + turn })
   }
 
-  // These join nothing.
+  // These connect nothing.
   links += [Link { from: 0, to: 1, weight: 0.0 }, Link { from: 1, to: 2, weight: 0.0 }]
   together = denoise.clean_best_effort(values, links, 1.0, options)
   expect together.parts[1].report?.outcome == :matched_noise
