@@ -8,6 +8,7 @@ pub module
 
 import ./src/input
 import ./src/link as linking
+import ./src/options { cap_for }
 import ./src/options
 import ./src/partition { Partition, groups_are_flat, has_connected_groups, lists_each_node_once }
 import ./src/parts { CleanedParts, clean_each, is_within_readings, own_items }
@@ -80,7 +81,7 @@ pub fn clean(values: [F64?], links: [Link], noise: F64?, options: Options = Opti
   claim if succeeds {
     result.has_true_parts(values.size, links)
       and result.has_true_regions(links)
-      and result.is_within(values)
+      and result.parts_bound(result.values, values)
       and result.has_true_noise(values, links, noise)
       and result.is_justified(values, noise, options)
       and result.is_scored(values, links)
@@ -120,16 +121,13 @@ pub fn clean_best_effort(
   claim succeeds == input.is_valid(values, links, noise, options)
   claim if succeeds { result.has_true_parts(values.size, links) }
   claim if succeeds { result.has_true_regions(links) }
-  claim if succeeds { result.is_within(values) }
+  claim if succeeds { result.parts_bound(result.values, values) }
   claim if succeeds { result.has_true_noise(values, links, noise) }
   claim if succeeds { result.is_justified(values, noise, options) }
   claim if succeeds { result.is_scored(values, links) }
   claim if succeeds { result.keeps_to_cap(values, options) }
-  claim if succeeds and noise == 0.0 {
-    every node, value in values { value is none or result.values[node] == value }
-  }
 
-  // The same goes for a part whose estimate is 0.
+  // A noise of 0 changes no reading, whether it was given or estimated.
   claim if succeeds {
     every node, value in values {
       if result.noise_at(node) == 0.0 { value is none or result.values[node] == value }
@@ -139,8 +137,7 @@ pub fn clean_best_effort(
   claim if succeeds { result.has_independent_parts(values, links, noise, options) }
 
   input.validate(values, links, noise, options)
-  counted = links.filter(link => link.weight > 0.0 and link.from != link.to)
-  with_regions(clean_each(values, counted, noise, options), links)
+  with_regions(clean_each(values, linking.without_idle(links), noise, options), links)
 }
 
 fn with_regions(take cleaned: CleanedParts, links: [Link]) -> Cleaned {
@@ -200,7 +197,7 @@ pub fn segment(
 
   claim if succeeds { result.has_true_segments(values, links) }
   claim if succeeds { result.has_whole_regions() }
-  claim if succeeds { result.is_within(values) }
+  claim if succeeds { result.cleaned.parts_bound(result.values, values) }
   claim if succeeds { result.keeps_to_cap(values, options) }
   claim if succeeds and noise == 0.0 { result.has_just_regions() }
 
@@ -219,7 +216,7 @@ pub fn segment(
   input.validate_caution(caution)
   cleaned = clean(values, links, noise, options)
   partition = Partition.of_groups(cleaned.part_of, cleaned.parts.map(part => part.nodes))
-  counted = links.filter(link => link.weight > 0.0 and link.from != link.to)
+  counted = linking.without_idle(links)
   settings = cleaned.parts.map(part => settings_for(part, options, caution))
   labeled = label_each(partition, values, cleaned.values, counted, settings)
   prove every node, level in cleaned.values {
@@ -241,7 +238,7 @@ pub fn segment(
       cleaned.noise_at(node) is some(used)
         and identical(used, settings[cleaned.part_of[node]].noise)
         and labeled.values[node] is some(level)
-        and (level - observed).abs() <= if used == 0.0 { 0.0 } else { options.change_limit * used }
+        and (level - observed).abs() <= cap_for(used, options.change_limit)
     }
   }
 
@@ -368,8 +365,9 @@ spec fn Cleaned.noise_at(self, node: Int) -> F64? {
   part.report?.noise
 }
 
-spec fn Cleaned.is_within(self, readings: [F64?]) -> Bool {
-  every node, value in @values {
+// Each of these values is within the range of the readings in its node's part.
+spec fn Cleaned.parts_bound(self, values: [F64?], readings: [F64?]) -> Bool {
+  every node, value in values {
     @part_of.get(node) is some(at)
       and @parts.get(at) is some(part)
       and is_within_readings(value, own_items(part.nodes, readings))
@@ -447,21 +445,12 @@ spec fn Segmented.has_just_regions(self) -> Bool {
   }
 }
 
-spec fn Segmented.is_within(self, readings: [F64?]) -> Bool {
-  every node, value in @values {
-    @cleaned.part_of.get(node) is some(at)
-      and @cleaned.parts.get(at) is some(part)
-      and is_within_readings(value, own_items(part.nodes, readings))
-  }
-}
-
 spec fn Segmented.keeps_to_cap(self, readings: [F64?], options: Options) -> Bool {
   every node, reading in readings {
     if reading is some(observed) {
       @cleaned.noise_at(node) is some(noise)
         and @values.get(node) is some(some(value))
-        and (value - observed).abs()
-          <= if noise == 0.0 { 0.0 } else { options.change_limit * noise }
+        and (value - observed).abs() <= cap_for(noise, options.change_limit)
     }
   }
 }

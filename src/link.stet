@@ -13,8 +13,15 @@ pub spec fn counted(links: [Link]) -> [Link] {
   links.filter(link => link.weight > 0.0 and link.from != link.to)
 }
 
-// Links each cell of a grid to the next one along each axis, with a weight of 1. The first axis
-// runs fastest, so in `grid([width, height])` the cell at (x, y) is node `y * width + x`.
+// Leaves out the links that don't count. It's kept apart from `counted`, which claims use, so that
+// one slip can't change both.
+pub fn without_idle(links: [Link]) -> List<Link> {
+  claim identical(result, counted(links))
+
+  links.filter(link => link.weight > 0.0 and link.from != link.to)
+}
+
+// `denoise.grid` describes this.
 pub fn grid(sizes: [Size]) -> List<Link> fails InputError {
   claim never panics
   claim terminates

@@ -13,3 +13,9 @@ pub data Options {
   // called the cap. It may be infinite.
   change_limit: F64 = 6.0,
 }
+
+// The cap, for claims. With a noise of 0, it's 0 even if the limit is infinite. The code works it
+// out for itself, so that one slip can't change both.
+pub spec fn cap_for(noise: F64, change_limit: F64) -> F64 {
+  if noise == 0.0 { 0.0 } else { change_limit * noise }
+}

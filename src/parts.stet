@@ -4,7 +4,7 @@ import parallel
 import ./estimate { estimate_noise, is_estimate, is_resolvable }
 import ./input { is_valid_noise }
 import ./link { Link }
-import ./options { Options }
+import ./options { Options, cap_for }
 import ./partition { Partition, has_connected_groups, lists_each_node_once }
 import ./problem { Edge, Problem }
 import ./repeats
@@ -129,7 +129,7 @@ spec fn is_estimate_on(noise: F64, readings: [F64?], edges: [Edge]) -> Bool {
 // of them. With a noise of 0, no reading is moved at all.
 pub spec fn Part.keeps_to_cap(self, values: [F64?], readings: [F64?], options: Options) -> Bool {
   report = @report else return true
-  cap = if report.noise == 0.0 { 0.0 } else { options.change_limit * report.noise }
+  cap = cap_for(report.noise, options.change_limit)
   nearly = (1.0 - options.noise_tolerance) * cap
   is_within_cap = every node in @nodes {
     if change_at(node, values, readings) is some(change) { change <= cap }

@@ -1,6 +1,6 @@
 // What a caller is told about how a part's cleaning ended.
 
-import ./options { Options }
+import ./options { Options, cap_for }
 import ./problem { Scores }
 
 // All but the last are converged, and then no reading was moved by more than the cap.
@@ -44,7 +44,7 @@ pub fn Report.is_converged(self) -> Bool { @outcome != :out_of_iterations }
 pub spec fn Report.is_justified(self, observed_count: Size, noise: F64, options: Options) -> Bool {
   is_gap_met = @gap <= options.tolerance * F64(observed_count) * noise * noise
   is_matched = (@removed - noise).abs() <= options.noise_tolerance * noise
-  cap = if noise == 0.0 { 0.0 } else { options.change_limit * noise }
+  cap = cap_for(noise, options.change_limit)
   is_sound = is_gap_met and @largest_change <= cap
   is_at_limit = @removed < (1.0 - options.noise_tolerance) * noise
     and @largest_change >= (1.0 - options.noise_tolerance) * cap

@@ -3,7 +3,7 @@
 import parallel
 import ./joining { join_all }
 import ./link { Link }
-import ./options { Options }
+import ./options { Options, cap_for }
 import ./partition { Partition }
 import ./parts {
   Part, edges_by_group, is_within_readings, own_edges, own_items, positions_in_groups,
@@ -22,10 +22,9 @@ pub fn settings_for(part: Part, options: Options, caution: F64) -> Settings {
   Settings { noise: part.report?.noise else 0.0, change_limit: options.change_limit, caution }
 }
 
-// With a noise of 0, the cap is 0 even if the limit is infinite.
 pub spec fn is_within_cap(value: F64?, reading: F64?, settings: Settings) -> Bool {
   observed = reading else return true
-  cap = if settings.noise == 0.0 { 0.0 } else { settings.change_limit * settings.noise }
+  cap = cap_for(settings.noise, settings.change_limit)
   value is some(level) and (level - observed).abs() <= cap
 }
 
