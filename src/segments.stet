@@ -86,13 +86,12 @@ pub proof fn part_bounds_node(
   node: Size,
   levels: [F64?],
   readings: [F64?],
-  noise: F64?,
   options: Options,
   caution: F64,
 ) {
   require node < levels.size, levels.size == readings.size, part.nodes.has(node)
   require part.keeps_to_cap(levels, readings, options)
-  require part.is_justified(readings, noise, options)
+  require part.is_justified(readings, none, options)
   require if part.report is some(report) { report.outcome is not :out_of_iterations }
   require is_within_readings(levels[node], own_items(part.nodes, readings))
 
