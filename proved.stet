@@ -75,6 +75,19 @@ pub proof fn segments_depend_only_on_their_part(
   }
 
   a_part_depends_only_on_itself(readings, links, other_readings, other_links, noise, options)
+
+  // The same report gives the same settings for joining.
+  prove if segment(readings, links, noise, options, caution) returns one {
+    if segment(other_readings, other_links, noise, options, caution) returns other {
+      every part in one.cleaned.parts {
+        every twin in other.cleaned.parts {
+          if identical(part.report, twin.report) {
+            identical(settings_for(part, options, caution), settings_for(twin, options, caution))
+          }
+        }
+      }
+    }
+  }
 }
 
 // A part whose noise was estimated gets just the values and the report that it would if that number

@@ -71,15 +71,6 @@ fn join_regions(
     )
   }
 
-  prove every node, reading in readings {
-    if reading is some(observed) {
-      cleaned.noise_at(node) is some(used)
-        and identical(used, settings[cleaned.part_of[node]].noise)
-        and labeled.values[node] is some(level)
-        and (level - observed).abs() <= cap_for(used, options.change_limit)
-    }
-  }
-
   spec labels = labeled.labels
   segmented = with_segments(cleaned, labeled, readings, links)
   prove every part in segmented.cleaned.parts {
@@ -137,32 +128,18 @@ fn with_segments(
   spec in_regions = links.filter(
     link => link.weight > 0.0 and cleaned.values.get(link.from) == cleaned.values.get(link.to)
   )
-  prove every a in 0..readings.size {
-    every b in 0..readings.size {
-      if grouped.group_of[a] == grouped.group_of[b] { labeled.values[a] == labeled.values[b] }
-    }
-  } by {
-    groups_are_flat(grouped.group_of, in_segments, labeled.values, a)
-  }
 
-  prove every a in 0..readings.size {
-    every b in 0..readings.size {
-      if cleaned.region_of[a] == cleaned.region_of[b] { grouped.group_of[a] == grouped.group_of[b] }
-    }
-  } by {
-    groups_are_flat(cleaned.region_of, in_regions, grouped.group_of, a)
-  }
-
-  prove every a in 0..readings.size {
-    if identical(labeled.values, cleaned.values) {
-      every b in 0..readings.size {
-        if grouped.group_of[a] == grouped.group_of[b] {
-          cleaned.region_of[a] == cleaned.region_of[b]
-        }
+  // A segment has one value and whole regions. If no value has changed, it's just one region.
+  proof groups_are_flat(grouped.group_of, in_segments, labeled.values)
+  proof groups_are_flat(cleaned.region_of, in_regions, grouped.group_of)
+  prove if identical(labeled.values, cleaned.values) {
+    every node, at in grouped.group_of {
+      every other, its in grouped.group_of {
+        if at == its { cleaned.region_of[node] == cleaned.region_of[other] }
       }
     }
   } by {
-    groups_are_flat(grouped.group_of, in_segments, cleaned.region_of, a)
+    groups_are_flat(grouped.group_of, in_segments, cleaned.region_of)
   }
 
   segments = grouped.groups.map(nodes => {

@@ -54,19 +54,29 @@ pub fn Partition.of_equal<T: Equal + Copy>(items: [T], links: [Link]) -> Partiti
 
   flat_links = links.filter(link => link.weight > 0.0 and items[link.from] == items[link.to])
   flats = Partition(items.size, flat_links)
-  prove every a in 0..items.size {
-    every b in 0..items.size {
-      if flats.group_of[a] == flats.group_of[b] { items[a] == items[b] }
-    }
-  } by {
-    groups_are_flat(flats.group_of, flat_links, items, a)
-  }
-
+  proof groups_are_flat(flats.group_of, flat_links, items)
   flats
 }
 
+// If the links that connect a group never change the item, all of its nodes have the same one.
+pub proof fn groups_are_flat<T: Equal + Exact>(group_of: [Size], flat_links: [Link], items: [T]) {
+  require items.size == group_of.size, items.size <= 1 << 32
+  require has_connected_groups(group_of, flat_links), every item in items { item == item }
+  require every link in flat_links {
+    0 <= link.from < items.size and 0 <= link.to < items.size and items[link.from] == items[link.to]
+  }
+
+  claim every a in 0..items.size {
+    every b in 0..items.size {
+      if group_of[a] == group_of[b] { items[a] == items[b] }
+    }
+  } by {
+    group_is_flat(group_of, flat_links, items, a)
+  }
+}
+
 // No flat link runs between the nodes that have this node's item and those that don't.
-pub proof fn groups_are_flat<T: Equal + Exact>(
+proof fn group_is_flat<T: Equal + Exact>(
   group_of: [Size],
   flat_links: [Link],
   items: [T],
