@@ -2,27 +2,14 @@
 // four cores. Build it with `stet build slow/masks.stet -o tmp/masks`, and run it alone.
 
 import denoise
-import random
+import /tests/samples { large_noisy_disc, masked }
+import /tests/wrong { Wrong }
 
-data TooSlow { name: Text, elapsed: Duration }
-
-TooSlow is Shown {
-  fn text(self) -> Text { "{@name} took {@elapsed}" }
-}
-
-const side = 1000
 const allowed_time = 30s
 
-// The map is a disc of 5, under noise of 1.
 fn try_out(name: Str, is_unknown: fn(F64, F64) -> Bool) {
-  var rng = random.new(3), values = List<F64?>()
-  for node in 0..side * side {
-    (x, y) = (F64(node % side), F64(node / side))
-    level = rng.normal() + if (x - 500.0).hypot(y - 500.0) < 333.0 { 5.0 } else { 0.0 }
-    values.push(if is_unknown(x, y) { none } else { level })
-  }
-
-  links = denoise.grid([side, side])
+  values = masked(large_noisy_disc(), is_unknown)
+  links = denoise.grid([1000, 1000])
   for noise in [none, some(1.0)] {
     start = Clock.monotonic()
     _ = denoise.clean(values, links, noise)
@@ -30,7 +17,7 @@ fn try_out(name: Str, is_unknown: fn(F64, F64) -> Bool) {
     Console.print(
       "{name}, with the noise {if noise is none { "estimated" } else { "given" }}: {elapsed}"
     )
-    if elapsed > allowed_time { fail TooSlow { name, elapsed } }
+    if elapsed > allowed_time { fail Wrong { name, what: "it took {elapsed}" } }
   }
 }
 

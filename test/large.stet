@@ -2,12 +2,8 @@
 
 import denoise { Link }
 import random
-
-data Wrong { name: Text, what: Text }
-
-Wrong is Shown {
-  fn text(self) -> Text { "{@name}: {@what}" }
-}
+import /tests/samples { Disc, noisy, picture, staircase }
+import /tests/wrong { Wrong }
 
 // Adds noise of 1 to the truth, hides a share of it, and expects most of that noise to be removed.
 fn try_out(name: Str, truth: [F64], links: [Link], unknown_share: F64, allowed_error: F64) {
@@ -32,27 +28,17 @@ fn try_out(name: Str, truth: [F64], links: [Link], unknown_share: F64, allowed_e
 }
 
 fn disc(side: Size) -> List<F64> {
-  List.filled_by(side * side, node => {
-    radius = F64(node % side - side / 2).hypot(F64(node / side - side / 2))
-    if radius < F64(side) / 3.0 { 5.0 } else { 0.0 }
-  })
+  Disc { x: F64(side / 2), y: F64(side / 2), radius: F64(side) / 3.0 }.picture(side)
 }
 
 fn stripes(node_count: Size, width: Size) -> List<F64> {
   List.filled_by(node_count, node => F64(node / width % 2 * 5))
 }
 
-// With an overestimate of the noise, these make regions that the solver's steps can't cross in
-// time.
-fn wide_levels() -> List<F64?> {
-  var rng = random.new(3), values = List<F64?>()
-  for node in 0..100_000 { values.push(F64(node / 20_000 * 5) + rng.normal()) }
-  values
-}
-
-// Listing a link twice mustn't lose the shortcut for trees.
+// Listing a link twice mustn't lose the shortcut for trees. With an overestimate of the noise,
+// these levels make regions that the solver's steps can't cross in time.
 fn try_repeated_link() {
-  values = wide_levels()
+  values = noisy(staircase(100_000, 5))
   var links = denoise.grid([values.size])
   links.push(links[0])
   cleaned = denoise.clean(values, links, 1.05, denoise.Options { max_iterations: 200 })
@@ -61,7 +47,7 @@ fn try_repeated_link() {
 
 // A ring has no such shortcut, so it has to be finished by cuts.
 fn try_ring() {
-  values = wide_levels()
+  values = noisy(staircase(100_000, 5))
   links = denoise.grid([values.size]) + [Link { from: 0, to: values.size - 1 }]
   cleaned = denoise.clean(values, links, 1.05, denoise.Options { max_iterations: 4000 })
   Console.print("a ring of 100,000: {cleaned.regions.size} regions")
@@ -69,12 +55,8 @@ fn try_ring() {
 
 // With the noise overestimated, only the cap keeps this picture from being flat.
 fn try_bright_square() {
-  var rng = random.new(3), values = List<F64?>()
-  for node in 0..1_000_000 {
-    is_bright = 500 <= node % 1000 < 510 and 500 <= node / 1000 < 510
-    values.push(rng.normal() + if is_bright { 12.0 } else { 0.0 })
-  }
-
+  values =
+    noisy(picture(1000, (x, y) => if 500 <= x < 510 and 500 <= y < 510 { 12.0 } else { 0.0 }))
   name = "a square of 10 × 10 on a picture of 1000 × 1000"
   options = denoise.Options { max_iterations: 1000 }
   cleaned = denoise.clean(values, denoise.grid([1000, 1000]), 1.05, options)

@@ -1,13 +1,8 @@
 // Segments inputs of a real size, and says how long each took.
 
 import denoise { Options }
-import random
-
-data Wrong { name: Text, what: Text }
-
-Wrong is Shown {
-  fn text(self) -> Text { "{@name}: {@what}" }
-}
+import /tests/samples { large_noisy_disc, noisy, picture }
+import /tests/wrong { Wrong }
 
 const side = 1000
 
@@ -36,15 +31,6 @@ fn try_out(
   }
 }
 
-fn picture(deviation: F64, truth: fn(Int, Int) -> F64) -> List<F64?> {
-  var rng = random.new(3), values = List<F64?>()
-  for node in 0..side * side {
-    values.push(truth(node % side, node / side) + deviation * rng.normal())
-  }
-
-  values
-}
-
 // Given the true noise, the segments have to be at these levels, in this order.
 fn expect_levels(name: Str, values: [F64?], levels: [F64], allowed_error: F64) {
   segmented = denoise.segment(values, denoise.grid([side, side]), 1.0)
@@ -63,10 +49,12 @@ fn expect_levels(name: Str, values: [F64?], levels: [F64], allowed_error: F64) {
 // A square in the middle of a noisy picture.
 fn square(width: Int, height: F64) -> List<F64?> {
   (low, high) = ((side - width) / 2, (side + width) / 2)
-  picture(1.0, (x, y) => if low <= x < high and low <= y < high { height } else { 0.0 })
+  noisy(picture(side, (x, y) => if low <= x < high and low <= y < high { height } else { 0.0 }))
 }
 
-fn is_speck(x: Int, y: Int) -> Bool { x % 4 == 1 and y % 5 == 1 }
+fn specks(height: F64) -> List<F64> {
+  picture(side, (x, y) => if x % 4 == 1 and y % 5 == 1 { height } else { 0.0 })
+}
 
 // Specks of one and two pixels, each of which is in reach of the ground only once all the earlier
 // ones have been joined to it.
@@ -94,19 +82,19 @@ fn main() {
   expect_levels("only noise", square(0, 0.0), [0.0], 0.05)
   expect_levels(
     "only noise, which is too much to flatten",
-    picture(1.005, (_, _) => 0.0),
+    noisy(List.filled(side * side, 0.0), deviation: 1.005),
     [0.0],
     0.05,
   )
 
-  disc = picture(1.0, (x, y) => if F64(x - 500).hypot(F64(y - 500)) < 333.0 { 5.0 } else { 0.0 })
+  disc = large_noisy_disc()
   try_out("a disc, with the noise 20% low", disc, 0.8, 200_000, 20)
   try_out("a disc, with the noise estimated", disc, none, 2, 2)
 
-  faint = picture(0.0, (x, y) => if is_speck(x, y) { 5.0 } else { 0.0 })
+  faint = specks(5.0).map(level => some(level))
   try_out("50,000 equal specks that can all be joined", faint, 1.0, 50_001, 1)
 
-  bright = picture(1.0, (x, y) => if is_speck(x, y) { 12.0 } else { 0.0 })
+  bright = noisy(specks(12.0))
   try_out("50,000 bright specks on a noisy ground", bright, 1.0, 50_001, 50_001)
 
   unlimited = Options { change_limit: F64.infinity() }

@@ -3,6 +3,7 @@
 
 import denoise { Link, Options }
 import random
+import ./samples { Disc, add_noise, masked, staircase }
 
 // Fails unless the one part matches the noise within the options' limit.
 fn iterations_needed(values: [F64?], links: [Link], noise: F64, options: Options) -> Int {
@@ -63,13 +64,6 @@ test "a signal that varies less than the noise is flat, however it's listed" {
   compare_listings(159)
 }
 
-// Five wide levels, under noise of 1.
-fn noisy_levels(edit rng: random.Rng, node_count: Size) -> List<F64?> {
-  var values = List<F64?>()
-  for node in 0..node_count { values.push(F64(5 * node / node_count * 5) + rng.normal()) }
-  values
-}
-
 const few_thousand = Options { max_iterations: 4000 }
 
 test "a long ring, a signal with a chord and a narrow strip converge" {
@@ -79,7 +73,7 @@ test "a long ring, a signal with a chord and a narrow strip converge" {
     2, 5000,
   ]))
 
-  _ = iterations_needed(noisy_levels(edit rng, 10_000), links, 1.05, few_thousand)
+  _ = iterations_needed(add_noise(edit rng, staircase(10_000, 5)), links, 1.05, few_thousand)
 }
 
 test "a border finds the weakest link in a long run of unknown nodes" {
@@ -93,7 +87,7 @@ test "a border finds the weakest link in a long run of unknown nodes" {
 
 test "one wild reading doesn't hold up a picture that has unknown nodes" {
   var rng = random.new(2)
-  var picture = noisy_levels(edit rng, 60 * 60)
+  var picture = add_noise(edit rng, staircase(60 * 60, 5))
   for edit pixel in picture {
     if rng.chance(0.3) { pixel = none }
   }
@@ -121,7 +115,7 @@ test "a graph converges whatever its shape, its weights, its gaps and its range"
   for edit link in links { link.weight = (spread * rng.normal()).exp() }
 
   // The first and the last nodes stay known, so there's more here than noise.
-  var values = noisy_levels(edit rng, node_count)
+  var values = add_noise(edit rng, staircase(node_count, 5))
   unknown_share = [0.0, 0.3, 0.9, 1.0][rng.below(4)]
   for node in 1..node_count - 1 {
     if rng.chance(unknown_share) { values[node] = none }
@@ -247,14 +241,10 @@ fn is_masked(kind: Int, size: F64, x: F64, y: F64) -> Bool {
 // Left to the solver's steps, most of these go on until the cuts begin, at iteration 1256.
 test "a block of unknown nodes doesn't hold a picture up, whatever its shape" (seed: u32) {
   set_time_limit(120s)
-  var rng = random.new(seed), picture = List<F64?>()
+  var rng = random.new(seed)
   (kind, size, center) = (rng.below(4), 24.0 + 12.0 * rng.float(), 20.0 + 24.0 * rng.float())
-  for node in 0..64 * 64 {
-    (x, y) = (F64(node % 64), F64(node / 64))
-    level = rng.normal() + if (x - 36.0).hypot(y - center) < 20.0 { 5.0 } else { 0.0 }
-    picture.push(if is_masked(kind, size, x, y) { none } else { level })
-  }
-
+  disc = add_noise(edit rng, Disc { x: 36.0, y: center, radius: 20.0 }.picture(64))
+  picture = masked(disc, (x, y) => is_masked(kind, size, x, y))
   noise = 0.7 + 0.25 * rng.float()
   _ = iterations_needed(picture, denoise.grid([64, 64]), noise, Options { max_iterations: 1250 })
 }

@@ -1,8 +1,8 @@
 // Noisy pictures with a few features, of which `segment` should find just those.
 
 import denoise
-import random
 import ./plain_joining { Scene }
+import ./samples { Disc, masked, noisy }
 
 // The ground, a square, a disc and a spot, in the order of their first nodes.
 const true_levels = [0.0, 3.0, -2.0, 10.0]
@@ -21,9 +21,7 @@ fn feature_at(node: Int) -> Size {
 }
 
 fn noisy_picture() -> List<F64?> {
-  var rng = random.new(1), readings = List<F64?>()
-  for node in 0..256 * 256 { readings.push(true_levels[feature_at(node)] + rng.normal()) }
-  readings
+  noisy(List.filled_by(256 * 256, node => true_levels[feature_at(node)]), seed: 1)
 }
 
 test "a noisy picture has just its true segments, at their true levels" {
@@ -52,14 +50,8 @@ test "its noise is estimated about 5% low, which still gives four segments" {
 
 // A disc of 30 on a ground of 20, with its left 30% replaced.
 fn padded_disc(padding: F64?) -> List<F64?> {
-  var rng = random.new(1), readings = List<F64?>()
-  for node in 0..256 * 256 {
-    (x, y) = (node % 256, node / 256)
-    level = rng.normal() + if F64(x - 128).hypot(F64(y - 128)) < 85.0 { 30.0 } else { 20.0 }
-    readings.push(if x < 77 { padding } else { level })
-  }
-
-  readings
+  disc = Disc { x: 128.0, y: 128.0, radius: 85.0, level: 30.0, ground: 20.0 }
+  masked(noisy(disc.picture(256), seed: 1), (x, _) => x < 77.0, padding)
 }
 
 test "padding halves the estimate, unless it's marked as unknown" {
@@ -68,7 +60,7 @@ test "padding halves the estimate, unless it's marked as unknown" {
   padded = denoise.clean(padded_disc(0.0), links, none)
   expect padded.parts[0].report is some(lowered) and 0.45 <= lowered.noise <= 0.55
 
-  masked = denoise.segment(padded_disc(none), links, none)
-  expect masked.cleaned.parts[0].report is some(report) and 0.93 <= report.noise <= 0.99
-  expect masked.segments.size == 2
+  unknown = denoise.segment(padded_disc(none), links, none)
+  expect unknown.cleaned.parts[0].report is some(report) and 0.93 <= report.noise <= 0.99
+  expect unknown.segments.size == 2
 }

@@ -3,6 +3,7 @@
 
 import denoise { Cleaned, Link, Options, Report }
 import random
+import ./samples { noisy }
 
 // A signal of 101 readings, which are 0 but for the middle one.
 fn spike(height: F64) -> List<F64?> {
@@ -12,8 +13,8 @@ fn spike(height: F64) -> List<F64?> {
 fn is_in_spot(node: Int) -> Bool { 149 <= node % 300 <= 151 and 149 <= node / 300 <= 151 }
 
 // A picture of 300 × 300, which is 0 but for a spot of 3 × 3 in its middle.
-fn spotted_picture() -> List<F64?> {
-  List.filled_by(300 * 300, node => some(if is_in_spot(node) { 10.0 } else { 0.0 }))
+fn spotted_picture() -> List<F64> {
+  List.filled_by(300 * 300, node => if is_in_spot(node) { 10.0 } else { 0.0 })
 }
 
 fn spot_of(values: [F64?]) -> List<F64> {
@@ -98,19 +99,15 @@ test "a part that runs out of iterations is returned as it stands, even above th
 
 test "a bright spot on an even picture loses no more than the cap" {
   set_time_limit(120s)
-  cleaned = denoise.clean(spotted_picture(), denoise.grid([300, 300]), 1.0)
+  picture = spotted_picture().map(level => some(level))
+  cleaned = denoise.clean(picture, denoise.grid([300, 300]), 1.0)
   expect spot_of(cleaned.values).min() is some(lowest) and 4.0 <= lowest <= 4.06
   expect report_of(cleaned).outcome == :at_limit
 }
 
 test "a bright spot on a noisy picture still stands out" {
   set_time_limit(120s)
-  var picture = spotted_picture(), rng = random.new(1)
-  for edit pixel in picture {
-    drawn = rng.normal()
-    pixel = pixel.map(level => level + drawn)
-  }
-
+  picture = noisy(spotted_picture(), seed: 1)
   cleaned = denoise.clean(picture, denoise.grid([300, 300]), each(1.0, 1.05))
   expect report_of(cleaned).outcome != :flat and spot_of(cleaned.values).sum() / 9.0 > 3.0
 }
@@ -186,8 +183,7 @@ test "a scene that stays well under the cap gets just the answer that it would w
 }
 
 test "a tolerance so loose that it misleads the search doesn't keep a picture from converging" {
-  var rng = random.new(each(0..8)), picture = List<F64?>()
-  for _ in 0..400 { picture.push(rng.normal()) }
+  picture = noisy(List.filled(400, 0.0), seed: u32(each(0..8)))
   options = Options { tolerance: 0.5, noise_tolerance: 1e-6, change_limit: 1.0 }
   expect report_of(denoise.clean(picture, denoise.grid([20, 20]), 1.0, options)).outcome
     == :at_limit

@@ -2,6 +2,7 @@
 
 import denoise { Cleaned, Link, Options }
 import random
+import ./samples { noisy, staircase }
 
 const side = 24
 
@@ -151,15 +152,8 @@ test "the most extreme numbers do the same around a block of unknown nodes" (see
   }
 }
 
-// One step of 5, halfway through the nodes, under noise of 1.
-fn noisy_step(node_count: Size) -> List<F64?> {
-  var rng = random.new(3), values = List<F64?>()
-  for node in 0..node_count { values.push(F64(2 * node / node_count * 5) + rng.normal()) }
-  values
-}
-
 test "an overestimate of the noise, which needs a great strength, doesn't take long" {
-  cleaned = denoise.clean(noisy_step(300 * 2), denoise.grid([2, 300]), 1.1, Options {
+  cleaned = denoise.clean(noisy(staircase(300 * 2, 2)), denoise.grid([2, 300]), 1.1, Options {
     max_iterations: 2000,
   })
 
@@ -167,8 +161,10 @@ test "an overestimate of the noise, which needs a great strength, doesn't take l
 }
 
 test "a long signal converges in far fewer iterations than its regions have nodes" {
-  cleaned =
-    denoise.clean(noisy_step(4000), denoise.grid([4000]), 1.1, Options { max_iterations: 200 })
+  cleaned = denoise.clean(noisy(staircase(4000, 2)), denoise.grid([4000]), 1.1, Options {
+    max_iterations: 200,
+  })
+
   expect cleaned.regions.size < 10
 }
 
@@ -176,9 +172,9 @@ test "a long signal converges just as soon if a link is listed twice" {
   links = denoise.grid([4000])
   repeat = each(Link { from: 0, to: 1 }, Link { from: 1, to: 0 })
   options = Options { max_iterations: 200 }
-  repeated = denoise.clean(noisy_step(4000), links + [repeat], 1.1, options)
+  repeated = denoise.clean(noisy(staircase(4000, 2)), links + [repeat], 1.1, options)
   heavier = [Link { from: 0, to: 1, weight: 2.0 }] + links[1..]
-  expect repeated == denoise.clean(noisy_step(4000), heavier, 1.1, options)
+  expect repeated == denoise.clean(noisy(staircase(4000, 2)), heavier, 1.1, options)
 }
 
 test "nothing changes if links are split or turned around, or idle ones are added" {
@@ -197,8 +193,8 @@ test "large parts get just what they would alone, whether or not the others conv
   options = Options { max_iterations: each(100_000, 100) }
   graphs = [
     (noisy_picture(0.3), denoise.grid([side, side])),
-    (noisy_step(3000).map(value => value.map(level => level + 1e6)), denoise.grid([3000])),
-    (noisy_step(9000), denoise.grid([30, 300])),
+    (noisy(staircase(3000, 2)).map(value => value.map(level => level + 1e6)), denoise.grid([3000])),
+    (noisy(staircase(9000, 2)), denoise.grid([30, 300])),
   ]
 
   var values = List<F64?>.filled(3 * 9000, none), links = List<Link>()
