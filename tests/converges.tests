@@ -3,12 +3,13 @@
 
 import denoise { Link, Options }
 import random
+import ./helpers { report_of, spread_of }
 import ./samples { Disc, add_noise, masked, staircase }
 
 // Fails unless the one part matches the noise within the options' limit.
 fn iterations_needed(values: [F64?], links: [Link], noise: F64, options: Options) -> Int {
   cleaned = denoise.clean(values, links, noise, options)
-  report = cleaned.parts[0].report else panic("the graph has readings")
+  report = report_of(cleaned)
   expect cleaned.parts.size == 1 and report.outcome == :matched_noise
   report.iterations
 }
@@ -32,20 +33,22 @@ fn shuffled(edit rng: random.Rng, values: [F64?], links: [Link]) -> (List<F64?>,
   (moved, renumbered)
 }
 
-fn compare_listings(seed: u32) {
-  var rng = random.new(seed)
+// From a sixth to two thirds of a turn of a sine wave, which starts anywhere.
+fn drawn_wave(edit rng: random.Rng) -> List<F64?> {
   (phase, turn, bend) = (6.0 * rng.float(), 1.0 + 3.0 * rng.float(), 1.0 + rng.float())
-  signal = List.filled_by(20_000, node => {
+  List.filled_by(20_000, node => {
     some(20.0 * (phase + turn * (F64(node) / 20_000.0).pow(bend)).sin())
   })
+}
 
+fn compare_listings(seed: u32) {
+  var rng = random.new(seed)
+  signal = drawn_wave(edit rng)
   links = denoise.grid([signal.size])
   (moved, renumbered) = shuffled(edit rng, signal, links)
 
   // A short stretch around a crest varies no more than the noise.
-  levels = signal.filter_map(level => level)
-  mean = levels.sum() / 20_000.0
-  if (levels.sum(level => (level - mean).powi(2)) / 20_000.0).sqrt() <= 1.0 {
+  if spread_of(signal) <= 1.0 {
     expect denoise.clean(signal, links, 1.0).parts[0].report?.outcome == :flat
     expect denoise.clean(moved, renumbered, 1.0).parts[0].report?.outcome == :flat
     return
@@ -60,8 +63,13 @@ test "a signal takes about as many iterations, however its nodes and links are l
   compare_listings(seed)
 }
 
+// This draws a sixth of a turn around a crest, which few seeds do.
+const crest_seed = 159
+
 test "a signal that varies less than the noise is flat, however it's listed" {
-  compare_listings(159)
+  var rng = random.new(crest_seed)
+  expect spread_of(drawn_wave(edit rng)) <= 1.0
+  compare_listings(crest_seed)
 }
 
 const few_thousand = Options { max_iterations: 4000 }
@@ -157,7 +165,7 @@ test "an estimated noise is never too fine to converge for" (seed: u32) {
   }
 
   cleaned = denoise.clean(values, denoise.grid([width, 40]), none, few_thousand)
-  report = cleaned.parts[0].report else panic("the graph has readings")
+  report = report_of(cleaned)
   expect report.noise > 0.0 or (cleaned.values == values and deviation < 1e-9)
 }
 
@@ -224,8 +232,14 @@ test "a few readings converge at the spans that README.md gives, for any toleran
   clean_few_readings(seed)
 }
 
+// This draws the volume with its 4,000 shortcuts, equal weights, six readings and a tolerance of
+// 1e-9. Its unknown nodes are a block only because they're so many for each reading.
+const shortcuts_seed = 13_172_736
+
 test "a few readings converge where shortcuts leave no node far from them" {
-  clean_few_readings(13_172_736)
+  var rng = random.new(shortcuts_seed)
+  expect drawn_shape(edit rng).size == denoise.grid([12, 12, 16]).size + 4000
+  clean_few_readings(shortcuts_seed)
 }
 
 // Whether a pixel of 64 × 64 is in a sea, a strait, a lake, or the sea around an island.

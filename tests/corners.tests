@@ -1,12 +1,7 @@
 // Answers that may surprise a user, and that README.md or NOTES.md describes.
 
-import denoise { InputError, Link, NotConverged, Options, Segmented }
-
-fn has_levels(segmented: Segmented, levels: [F64]) -> Bool {
-  segmented.segments.size == levels.size and every at, segment in segmented.segments {
-    segment.value is some(level) and level.is_near(levels[at], 1e-12)
-  }
-}
+import denoise { InputError, Link, NotConverged, Options }
+import ./helpers { has_levels }
 
 // The links of a signal, with these weights in order.
 fn weighted(weights: [F64]) -> List<Link> {

@@ -1,6 +1,7 @@
 // Small cases with a noise of `none`, whose answers can be worked out by hand.
 
-import denoise { Cleaned, InputError, Link, Options, Report }
+import denoise { Cleaned, InputError, Link, Options, Segmented }
+import ./helpers { has_levels, report_of }
 
 const step: List<F64?> = [1.2, 0.8, none, 1.0, 5.1, 4.7, 5.2]
 
@@ -11,22 +12,15 @@ fn cleaned_signal(readings: [F64?]) -> Cleaned {
   denoise.clean(readings, denoise.grid([readings.size]), none)
 }
 
-fn report_of(cleaned: Cleaned) -> Report {
-  cleaned.parts[0].report else panic("the part has readings")
-}
-
-fn has_segments(readings: [F64?], levels: [F64]) -> Bool {
-  segments = denoise.segment(readings, denoise.grid([readings.size]), none).segments
-  segments.size == levels.size and every at, segment in segments {
-    segment.value is some(level) and level.is_near(levels[at], 1e-12)
-  }
+fn segmented_signal(readings: [F64?]) -> Segmented {
+  denoise.segment(readings, denoise.grid([readings.size]), none)
 }
 
 test "a step is cleaned for the median of its differences" {
   cleaned = cleaned_signal(step)
   expect report_of(cleaned).noise.is_near(0.4, 1e-12)
   expect cleaned.regions.map(region => region.value?.to_fixed(2) else "") == ["1.35", "4.65"]
-  expect has_segments(step, [1.0, 5.0])
+  expect has_levels(segmented_signal(step), [1.0, 5.0])
 }
 
 test "an estimate gives just what passing it does" {
@@ -57,7 +51,7 @@ test "an estimate of 0 changes no reading" {
   expect report_of(cleaned).noise == 0.0 and cleaned.values == readings
 }
 
-expect has_segments([0.0, 0.0, 0.0, 5.0, 5.0, 5.0], [0.0, 5.0])
+expect has_levels(segmented_signal([0.0, 0.0, 0.0, 5.0, 5.0, 5.0]), [0.0, 5.0])
 
 test "with no two readings linked, unknown nodes take the nearest" {
   cleaned = cleaned_signal([1.0, none, none, 4.0])
@@ -85,7 +79,7 @@ test "the cap comes from the estimate" {
   cleaned = cleaned_signal(spiked_zigzag())
   expect report_of(cleaned).noise == 2.0 and report_of(cleaned).outcome == :at_limit
   expect cleaned.values[50] is some(peak) and 18.0 <= peak <= 18.12
-  expect has_segments(spiked_zigzag(), [1.0, 30.0, 1.0])
+  expect has_levels(segmented_signal(spiked_zigzag()), [1.0, 30.0, 1.0])
 }
 
 test "each part has its own estimate, so none can change another" {

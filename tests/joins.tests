@@ -2,6 +2,7 @@
 
 import denoise { Link, Options }
 import random
+import ./extremes { Extreme, ExtremeGraph, extremes }
 import ./plain_joining { Scene }
 
 // A signal or a picture with some links cut and some added, so that it may have several parts. The
@@ -120,28 +121,14 @@ test "the rules hold where the order is approximate" (seed: u32) {
   expect scene.segmented() == segmented
 }
 
-const extremes = [5e-324, 1e-100, 1e-9, 1.0, 3.0, 1e17, 1e100]
-
-type Extreme = Int where 0 <= it < extremes.size
-type Node = Int where 0 <= it < 4
-
-fn extreme_scene(picks: [(Extreme, Bool)?], pairs: [(Node, Node, Extreme)]) -> Scene {
-  Scene {
-    readings: picks.map(pick => {
-      pick.map(((at, is_negated)) => extremes[at] * [1.0, -1.0][Int(is_negated)])
-    }),
-    links: pairs.map(((from, to, at)) => Link { from, to, weight: extremes[at] }),
-  }
-}
-
 test "the most extreme numbers keep to the rules" (
-  picks: [(Extreme, Bool)?; 4],
-  pairs: List<(Node, Node, Extreme)>,
+  graph: ExtremeGraph,
   noise_pick: Extreme,
   caution_pick: Extreme,
 ) {
   scene = Scene {
-    ..extreme_scene(picks, pairs),
+    readings: graph.readings(),
+    links: graph.links(),
     noise: extremes[max(noise_pick, 1)],
     options: Options { max_iterations: 500, change_limit: each(1.0, 6.0, F64.infinity()) },
     caution: extremes[caution_pick],
@@ -156,10 +143,9 @@ test "the most extreme numbers keep to the rules" (
 }
 
 test "the most extreme numbers give the model's estimate, which can be passed back" (
-  picks: [(Extreme, Bool)?; 4],
-  pairs: List<(Node, Node, Extreme)>,
+  graph: ExtremeGraph,
 ) {
-  scene = extreme_scene(picks, pairs)
+  scene = Scene { readings: graph.readings(), links: graph.links() }
   options = each(Options { max_iterations: 500 }, Options { max_iterations: 1, tolerance: 1e-300 })
   estimated = denoise.clean_best_effort(scene.readings, scene.links, none, options)
   for at, part in estimated.parts {

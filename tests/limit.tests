@@ -1,14 +1,10 @@
 // No reading may be moved by more than `change_limit × noise`, however small a share of its part a
 // feature is.
 
-import denoise { Cleaned, Link, Options, Report }
+import denoise { Link, Options }
 import random
+import ./helpers { report_of, spike }
 import ./samples { noisy }
-
-// A signal of 101 readings, which are 0 but for the middle one.
-fn spike(height: F64) -> List<F64?> {
-  List.filled_by(101, node => some(if node == 50 { height } else { 0.0 }))
-}
 
 fn is_in_spot(node: Int) -> Bool { 149 <= node % 300 <= 151 and 149 <= node / 300 <= 151 }
 
@@ -24,10 +20,6 @@ fn spot_of(values: [F64?]) -> List<F64> {
   }
 
   spot
-}
-
-fn report_of(cleaned: Cleaned, part: Int = 0) -> Report {
-  cleaned.parts[part].report else panic("the part has readings")
 }
 
 test "a spike in a long signal loses no more than the cap" {
@@ -114,7 +106,7 @@ test "a bright spot on a noisy picture still stands out" {
 
 // A signal, a strip or a picture, with a few more links. It has noise of 1 or less, and up to three
 // small features of either sign.
-fn drawn_scene(edit rng: random.Rng) -> (List<F64?>, List<Link>) {
+fn drawn_features(edit rng: random.Rng) -> (List<F64?>, List<Link>) {
   (width, height) = [(1, 2), (1, 7), (1, 240), (2, 120), (15, 16)][rng.below(5)]
   node_count = width * height
   var links = denoise.grid([width, height])
@@ -143,7 +135,7 @@ fn drawn_scene(edit rng: random.Rng) -> (List<F64?>, List<Link>) {
 
 test "a scene converges, and none of its readings is moved by more than the cap" (seed: u32) {
   var rng = random.new(seed)
-  (readings, links) = drawn_scene(edit rng)
+  (readings, links) = drawn_features(edit rng)
   noise = 0.8 + 0.5 * rng.float()
   options = Options {
     change_limit: [1.0, 1.5, 3.0, 6.0][rng.below(4)],
@@ -175,7 +167,7 @@ test "a scene that stays well under the cap gets just the answer that it would w
   seed: u32,
 ) {
   var rng = random.new(seed)
-  (readings, links) = drawn_scene(edit rng)
+  (readings, links) = drawn_features(edit rng)
   noise = 0.8 + 0.5 * rng.float()
   free = denoise.clean(readings, links, noise, unlimited)
   options = Options { change_limit: max(1.5 * report_of(free).largest_change / noise, 1.0) }

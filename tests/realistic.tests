@@ -2,6 +2,8 @@
 
 import denoise { Cleaned, Link, Options }
 import random
+import ./extremes { Extreme, ExtremeGraph, extremes }
+import ./helpers { spread_of }
 import ./samples { noisy, staircase }
 
 const side = 24
@@ -92,10 +94,7 @@ test "a part is flattened just if its spread is within the noise, for any noise_
     values.push(if rng.chance(0.2) { none } else { rng.normal() })
   }
 
-  readings = values.filter_map(value => value)
-  mean = readings.sum() / F64(readings.size)
-  spread = (readings.sum(reading => (reading - mean).powi(2)) / F64(readings.size)).sqrt()
-
+  spread = spread_of(values)
   options = Options { noise_tolerance: [1e-6, 0.01, 0.5][rng.below(3)] }
   margin = (10.0).pow(-1.0 - 9.0 * rng.float())
   for noise in [spread * (1.0 - margin), spread * (1.0 + margin)] {
@@ -105,19 +104,11 @@ test "a part is flattened just if its spread is within the noise, for any noise_
   }
 }
 
-const extremes = [5e-324, 1e-100, 1e-9, 1.0, 3.0, 1e17, 1e100]
-
-type Extreme = Int where 0 <= it < extremes.size
-type Node = Int where 0 <= it < 4
-
 test "the most extreme numbers give values in range, and a gap that's a number" (
-  picks: [(Extreme, Bool)?; 4],
-  pairs: List<(Node, Node, Extreme)>,
+  graph: ExtremeGraph,
   noise_pick: Extreme,
 ) {
-  values =
-    picks.map(pick => pick.map(((at, is_negated)) => extremes[at] * [1.0, -1.0][Int(is_negated)]))
-  links = pairs.map(((from, to, at)) => Link { from, to, weight: extremes[at] })
+  (values, links) = (graph.readings(), graph.links())
   noise = if noise_pick == 0 { 0.0 } else { extremes[noise_pick] }
 
   // The greater max_iterations is enough for a part with a cycle to get as far as the cuts.

@@ -1,18 +1,9 @@
 // Small cases of `segment`, whose answers can be worked out by hand.
 
-import denoise { Link, Options, Segmented }
+import denoise { Link, Options }
+import ./helpers { has_levels, spike }
 
 fn signal(readings: [F64]) -> List<F64?> { readings.map(reading => some(reading)) }
-
-fn has_levels(segmented: Segmented, levels: [F64]) -> Bool {
-  found = segmented.segments.filter_map(segment => segment.value)
-  found.size == levels.size and every at in 0..found.size { found[at].is_near(levels[at], 1e-12) }
-}
-
-// A signal of 101 readings, which are 0 but for 10 in the middle.
-fn spike() -> List<F64?> {
-  List.filled_by(101, node => some(if node == 50 { 10.0 } else { 0.0 }))
-}
 
 test "a segment has the mean of its readings, where cleaning took contrast away" {
   readings: List<F64?> = [1.2, 0.8, none, 1.0, 5.1, 4.7, 5.2]
@@ -28,12 +19,12 @@ test "a segment has the mean of its readings, where cleaning took contrast away"
 }
 
 test "a spike comes back at its full height, unless cleaning lost it" {
-  kept = denoise.segment(spike(), denoise.grid([101]), 1.0, caution: each(1.0, 100.0))
+  kept = denoise.segment(spike(10.0), denoise.grid([101]), 1.0, caution: each(1.0, 100.0))
   expect has_levels(kept, [0.0, 10.0, 0.0])
   expect kept.cleaned.values[50] is some(peak) and peak.is_near(4.0, 0.06)
 
   lost =
-    denoise.segment(spike(), denoise.grid([101]), 1.0, Options { change_limit: F64.infinity() })
+    denoise.segment(spike(10.0), denoise.grid([101]), 1.0, Options { change_limit: F64.infinity() })
   expect lost.cleaned.regions.size == 1 and has_levels(lost, [10.0 / 101.0])
 }
 
@@ -70,8 +61,8 @@ expect denoise.segment([], [], 1.0).segments.is_empty()
 
 test "it fails as clean does" {
   links = denoise.grid([101])
-  expect denoise.segment(spike(), links, -1.0) fails denoise.InputError.bad_noise
-  expect denoise.segment(spike(), links, 1.0, Options {
+  expect denoise.segment(spike(10.0), links, -1.0) fails denoise.InputError.bad_noise
+  expect denoise.segment(spike(10.0), links, 1.0, Options {
     max_iterations: 1,
   }) fails denoise.NotConverged { max_iterations: 1, .. }
 }
@@ -80,13 +71,13 @@ test "a caution that isn't from 0 to 1e100 is refused, before any cleaning" {
   (links, noise) = (denoise.grid([101]), each(0.0, 1.0))
   bad = each(-1.0, F64.nan(), F64.infinity(), 1.1e100)
   expect denoise.segment(
-    spike(),
+    spike(10.0),
     links,
     noise,
     Options { max_iterations: 1 },
     bad,
   ) fails denoise.InputError.bad_caution
-  expect denoise.segment(spike(), links, noise, caution: each(0.0, 1e100)) succeeds
+  expect denoise.segment(spike(10.0), links, noise, caution: each(0.0, 1e100)) succeeds
 }
 
 expect "{denoise.InputError.bad_caution}" == "caution must be from 0 to 1e100"
@@ -105,7 +96,7 @@ test "a step is joined just if its contrast is below its bar" {
 test "each part has its own bar" {
   links = denoise.grid([18]).filter(link => link.to != 8 and link.to != 16)
   segmented = denoise.segment(steps([0.0, 2.3, 0.0, 2.35]) + [none, none], links, 1.0)
-  expect has_levels(segmented, [1.15, 0.0, 2.35]) and segmented.segments.size == 4
+  expect has_levels(segmented, [1.15, 0.0, 2.35, none])
   expect segmented.segments[3] == denoise.Segment { value: none, nodes: [16, 17], observed: 0 }
 }
 
