@@ -1,8 +1,9 @@
 // Noisy pictures with a few features, of which `segment` should find just those.
 
 import denoise
-import ./plain_joining { Scene }
+import ./plain_joining { expect_rules }
 import ./samples { Disc, masked, noisy }
+import ./scenes { Scene }
 
 // The ground, a square, a disc and a spot, in the order of their first nodes.
 const true_levels = [0.0, 3.0, -2.0, 10.0]
@@ -38,7 +39,7 @@ test "a noisy picture has just its true segments, at their true levels" {
   var right = 0
   for node, segment in segmented.segment_of { right += Int(segment == feature_at(node)) }
   expect F64(right) >= 0.995 * F64(readings.size)
-  scene.expect_rules(segmented)
+  expect_rules(scene, segmented)
 }
 
 test "its noise is estimated about 5% low, which still gives four segments" {
