@@ -21,11 +21,14 @@ None.
 - A jump is charged link by link, so on a grid a diagonal border costs more than a straight one.
 - A NaN is refused, and isn't taken to mean an unknown reading or an unknown noise.
 - Where unknown nodes have several equally good values, they take a neighboring region's, so each region that has a value has an observed node.
-- A part with nothing observed is one region with no value, has no report, and counts as converged.
-- With a noise of 0 and equal weights, a tie goes to the reading that a breadth-first search from the readings, in node order, brings first.
+- A part with nothing observed is one region and one segment, has no report, and counts as converged.
+- With a noise of 0, a link's length is from its weight after repeats are added up, and distances are as floats work them out. With equal weights, a tie goes to the reading that a breadth-first search from the readings, in node order, brings first. Otherwise it may go either way.
 - What's removed is matched to the noise only by its size. Nothing tests whether it's patternless.
 - The cap is kept by the choice of strength, and no value is clipped to it. If several strengths would give a converged answer, any will do.
 - A part ends as out of iterations if its tolerance or its noise is finer than the floats can resolve, and can if they're too coarse to put a change just under the cap. Like one whose links are too weak or whose span is too wide, it uses all of `max_iterations` first.
+- A part that's still going after `1000 + 4 × √nodes` updates, or 200 if it has no cycle, is finished exactly by minimum cuts, so a lower `max_iterations` leaves those out. A repeated link doesn't count as a cycle.
+- In a part with a cycle, connected unknown nodes are a block if one of them is more than 8 links from any reading, or if under 1% of their part's nodes have readings. Blocks are solved by cuts that begin after 30 updates, and don't count toward `max_iterations`.
 - A bad `caution` is reported ahead of any other bad input, and is refused even with a noise of 0.
 - Neighbors are compared by the means of their readings, even where a region would keep its cleaned value. Such a region can still be joined, if the joint mean is within the cap.
+- The order of joining is only approximate around a segment that has more than 32 neighbors, but the same input always gives the same answer.
 - Two neighboring segments can have the same value, as when `caution` is 0.

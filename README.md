@@ -1,206 +1,179 @@
 # denoise
 
-Removes noise from values on any grid or graph, and keeps their edges. Give it a value for each node (or `none` if it's unknown), weighted links, and the noise's standard deviation (or `none` to have it [estimated](#estimating-the-noise)). It returns cleaned values, the flat regions that they form, and a bound on how far they are from the best. It can also join those regions into the real ones, and give their true levels ([Segments](#segments)).
+This package removes noise from readings on a signal, a picture or any other graph, and keeps the real edges that blurring would smear. It suits data whose truth is mostly flat pieces with sharp borders, and some of the readings may be missing.
 
-Add it to a program with `stet add PATH/TO/THIS/FOLDER local/denoise`.
+- `clean` returns cleaned values, the flat regions that they form, and a bound on how far they are from the best. Prefer it if the truth has slopes or faint detail.
+- `segment` goes on to join the regions that differ only by noise, and gives each *segment* the mean of its readings. Prefer it if you want to count the pieces or measure their levels, since `clean` leaves many small regions and takes some contrast away.
+
+## Getting started
+Add the package to a program with `stet add PATH/TO/THIS/FOLDER local/denoise`.
 
 ```stet
 import local/denoise
 
 fn main() {
   readings: List<F64?> = [1.2, 0.8, none, 1.0, 5.1, 4.7, 5.2]
-  cleaned = denoise.clean(readings, denoise.grid([readings.size]), 0.25)
-  for region in cleaned.regions {
-    Console.print("nodes {region.nodes} are {region.value?.to_fixed(1) else "unknown"}")
+  links = denoise.grid([readings.size])
+  noise = 0.25
+
+  for region in denoise.clean(readings, links, noise).regions {
+    Console.print("region {region.nodes} is {region.value?.to_fixed(1) else "unknown"}")
+  }
+
+  for segment in denoise.segment(readings, links, noise).segments {
+    Console.print("segment {segment.nodes} is {segment.value?.to_fixed(1) else "unknown"}")
   }
 }
 ```
 ```text
-nodes [0, 1, 2, 3] are 1.2
-nodes [4, 5, 6] are 4.8
+region [0, 1, 2, 3] is 1.2
+region [4, 5, 6] is 4.8
+segment [0, 1, 2, 3] is 1.0
+segment [4, 5, 6] is 5.0
 ```
 
-For a picture, use `denoise.grid([width, height])` with the pixels in rows. For any other graph, list links such as `denoise.Link { from: 0, to: 5, weight: 2.0 }`. A heavier link holds its two nodes together more firmly. [demo/main.stet](demo/main.stet) cleans a small picture and draws it as text. Build it with `stet build demo/main.stet -o tmp/demo`.
+Both calls take the same three things.
 
-## What it computes
-It minimizes this score, by paired primal and dual updates:
+1. **The readings** have a number for each node, or `none` if it's unknown.
+2. **The links** say which nodes are neighbors. For a picture, use `denoise.grid([width, height])` with the pixels in rows. For any other graph, list links such as `denoise.Link { from: 0, to: 5, weight: 2.0 }`. A heavier link holds its nodes together more firmly. Links have no direction and repeats add up, and one of weight 0 or from a node to itself doesn't count.
+3. **The noise** is the standard deviation of a reading's error. If it's too low some noise stays, and if it's too high real contrast is lost, so it's safer to err low. Pass `none` to have it [estimated](#estimating-the-noise).
+
+Each connected *part* of the graph is cleaned by itself. No reading is moved by more than the *cap*, which is six times the noise by default.
+
+[demo/main.stet](demo/main.stet) cleans a small picture and draws it as text. Build it with `stet build demo/main.stet -o tmp/demo`. Before you rely on an answer, read the [limits](#limits) and [what's proved](#whats-proved).
+
+## The calls
+| Call | What it does |
+|-|-|
+| `clean(values, links, noise, options)` | It returns a `Cleaned`. It fails with an `InputError`, or with `NotConverged` if a part runs out of iterations. |
+| `clean_best_effort(values, links, noise, options)` | It returns such a part as it stands, so ask the result's `is_converged()`. |
+| `segment(values, links, noise, options, caution)` | It cleans and fails as `clean` does, and returns a `Segmented`. A greater `caution` joins more readily, and 0 joins nothing. |
+| `grid(sizes)` | It returns the links of a grid with any number of axes, or fails with `:too_large`. |
+
+You can leave out `caution`, which is 1 by default, and `options`.
+
+| In `Options` | Default | What it sets |
+|-|-|-|
+| `change_limit` | 6 | The cap is `change_limit × noise`. It's at least 1, and may be infinite. |
+| `tolerance` | 1e-5 | A part's gap has to be at most `tolerance × readings × noise²`. |
+| `noise_tolerance` | 0.01 | What's removed may differ from the noise by this fraction. |
+| `max_iterations` | 100,000 | Each part gets at most this many updates in all. |
+
+A `Cleaned` has `values`, with one for each node. It lists its `regions` and its `parts`, and `region_of` and `part_of` give each node's. At the chosen strengths, no values score better than these by more than its `gap()`.
+
+A part's `report` has the `noise` that was used, along with its `strength`, `primal_score`, `dual_score()`, `gap`, `removed`, `largest_change` and `iterations`. Its `outcome` is one of these, of which the first three count as converged:
+- `:matched_noise` means that what was removed is the size of the noise.
+- `:flat` means that the part became its mean, which removed no more than the noise.
+- `:at_limit` means that the cap stopped it short of the noise.
+- `:out_of_iterations` means that it didn't converge, and its values may be beyond the cap.
+
+A `Segmented` has `values`, `segments` and `segment_of`. Each segment has its `value`, its `nodes`, and the count of its readings as `observed`. `cleaned` holds what `clean` returns, whose gap and reports aren't about the segments' values.
+
+## How it works
+### Cleaning
+The package minimizes this score, by paired primal and dual updates:
 
     Σ observed nodes (cleaned − observed)² / 2  +  strength × Σ links weight × |jump across the link|
 
-Each connected *part* of the graph gets its own strength, which is tuned until the root mean square of what was removed equals the noise. If the noise that's used is too low some noise stays, and if it's too high real contrast is lost, so it's safer to err low.
+The *gap* is this primal score less the dual one. Each part's strength is tuned until the root mean square of what was removed equals the noise, unless the cap stops it first. If the cap allows it, a part whose readings spread no more than the noise about their mean is flattened to that mean. Pure noise can fall on either side of that line.
 
-A part whose readings spread no more than the noise, by root mean square about their mean, is flattened to that mean. So a faint feature can still be lost if the noise is overstated, or if the feature is too small to show in its part's spread. Pure noise can fall on either side of that line, and is then either flattened at once or tuned in a picture's usual time.
+With a noise of 0, the readings are returned unchanged, and each unknown node takes the nearest one, where a link's length is 1 / its weight. A small noise instead puts each border on the weakest links, however far those are from the readings.
 
-The tuning stops short of the noise if it would move any reading by more than the *cap*, which is `change_limit × noise`. That keeps a cell, a defect or a spike that's tiny beside its part. The rule has its limits:
-- A small feature that's fainter than the cap can still be lost.
-- A bright one can lose up to the cap in height. On an even picture, a spot that stands 10 times the noise above the rest can come back at 4.
-- One wild reading can leave more noise in its whole part, since the part has only one strength. So mark it as unknown.
-
-With a noise of 0, the readings are returned unchanged, and each unknown node takes the nearest one. A link's length is 1 / its weight, after repeats are added up. Distances are as floats work them out, and a tie may go either way. A small noise gives the fill with the least weighted jumps instead, which puts each border on the weakest links, however far those are from the readings.
-
-| Call | What it does |
-|-|-|
-| `clean(values, links, noise, options)` | Returns a `Cleaned`. It fails with an `InputError`, or with `NotConverged` if a part runs out of iterations. `noise` may be `none`, and `options` may be left out. |
-| `clean_best_effort(…)` | The same, but returns such a part as it stands. Ask `is_converged()`. |
-| `segment(values, links, noise, options, caution)` | Cleans and fails as `clean` does, and returns a `Segmented`, which is described below. The last two may be left out. |
-| `grid(sizes)` | Returns the links of a grid with any number of axes. It fails with `:too_large` if there would be more than `clean` accepts. |
-
-| In a `Cleaned` | |
-|-|-|
-| `values` | One for each node. It's `none` only in a part where nothing was observed. |
-| `regions`, `region_of` | Each flat region's `value` and `nodes`, and each node's region. |
-| `gap()` | The primal score less the dual score. At the chosen strengths, no values score better by more than this. |
-| `parts`, `part_of` | Each part's `nodes`, and a `report` of its `outcome`, `noise`, `strength`, `primal_score`, `dual_score()`, `gap`, `removed`, `largest_change` and `iterations`. |
-
-An outcome is `:matched_noise`, `:flat` (the part became its mean, which removed no more than the noise), `:at_limit` (the cap stopped it short of the noise) or `:out_of_iterations`. The first three count as converged, and keep to the cap. The last may be above it. `largest_change` is the greatest distance between a reading and its cleaned value. `noise` is the one that was used, whether given or estimated.
-
-| In `Options` | Default | |
-|-|-|-|
-| `tolerance` | 1e-5 | A part has converged once its gap is at most `tolerance × observed nodes × noise²`. |
-| `noise_tolerance` | 0.01 | How far what's removed may be from the noise, as a fraction of it. It's also how far below the cap an `:at_limit` part's largest change may be. It allows nothing above the cap, and a `:flat` part nothing above the noise. |
-| `max_iterations` | 100,000 | The most updates for each part, over all the strengths that are tried. |
-| `change_limit` | 6 | The most that a reading may be moved, as a multiple of the noise. It's at least 1, and may be infinite. With a noise of 0 it changes nothing. |
-
-Values can be up to ±1e100, weights from 0 to 1e100, and the noise 0 or from 1e-100 to 1e100, so that squares fit in a float. There can be up to 2^32 nodes and 2^31 links.
-
-In a part with unknown nodes, floats also limit the *span* from its lowest reading to its highest. The gap counts the rounding at each unknown node times that span, so beyond this limit the part can run out of iterations:
-
-| Its weights | The span can be about | At the default `tolerance` |
-|-|-|-|
-| All the same | 1e15 × `tolerance` × noise | 1e10 × noise |
-| Uneven | 1e13 × `tolerance` × noise | 1e8 × noise |
-
-Those were measured with just a few readings, on pictures of up to 1000 × 1000 and strips up to 16,000 nodes long. The limit can be lower where readings are further apart than that, or where weights differ by many powers of ten. So mark a missing reading as `none`, and not with a huge number.
-
-On four cores, a picture of 1000 × 1000 takes about 2 s and 330 MB, and one of 3000 × 3000 takes 17 s. Unknown nodes and very wide regions take longer: the smaller picture takes 10 to 30 s with a scattered 30% unknown, and 23 s with the noise overestimated by 10% and no cap. A part that meets the cap may need a second search for its strength, which takes that last one to about a minute. With a noise of 0 and uneven weights, filling in the two pictures takes about 1.5 s and 30 s.
-
-A block of unknown nodes, such as the sea on a map, is solved by minimum cuts. With its left 40% unknown, the smaller picture takes 5 to 9 s, whether the noise is given or estimated, and the larger about 110 s. A lake or a strait takes about as long, and an island or many islands up to 20 s. In a part with a cycle, connected unknown nodes count as a block if one of them is more than 8 links from any reading, or if under 1% of their part's nodes have readings. Those cuts begin after 30 updates, and don't count toward `max_iterations`.
-
-An update moves flow only one link, so wide regions take many. A part with no cycle, such as a signal, takes a shortcut and usually needs about 100, and a repeated link doesn't count as a cycle. A part that's still going after `1000 + 4 × √nodes` updates, or 200 if it has no cycle, is finished exactly by minimum cuts. So a ring or a narrow strip of 100,000 values needs about 3,000 updates and a second or two. A `max_iterations` that's lower than that start leaves these cuts out.
-
-## Estimating the noise
-If you don't know the noise, pass `none` for it to `clean`, `clean_best_effort` or `segment`.
-
-```stet
-import local/denoise
-
-fn main() {
-  readings: List<F64?> = [1.2, 0.8, none, 1.0, 5.1, 4.7, 5.2]
-  cleaned = denoise.clean(readings, denoise.grid([readings.size]), none)
-  for part in cleaned.parts {
-    Console.print("the noise is about {part.report?.noise.to_fixed(1) else "unknown"}")
-  }
-}
-```
-```text
-the noise is about 0.4
-```
-
-The estimate is the median of the absolute differences between linked readings, or the lower of the two in the middle. Two readings are linked if a link of positive weight joins their nodes directly. They count once, whatever the weight and however often the link is listed, and a link from a node to itself doesn't count. The median isn't scaled, so on normal noise it's about 5% low, which is the safe side. The estimate is 0 if there are no differences, or if the median is below 1e-100 or below 1e-12 times the largest absolute reading in its part. So readings that are smooth, or that differ only by rounding, can come back unchanged. A median above 1e100 gives 1e100.
-
-Each part gets its own estimate, so that none can change another's answer. It then gets just the values, report and segments that it would if you passed that number. A part of just two linked readings has their difference as its estimate, and so becomes its mean, unless that estimate is 0. To use one noise for all the parts, pass a number.
-
-It has its limits:
-- It's rough with few readings, and so in a small part of a large graph. It's also rough for whole numbers with a noise of 3 or less.
-- Any even area, padded or saturated, lowers it. With the left 30% of a noisy picture padded with zeros, it's about half of the noise, which leaves hundreds of false segments. Mark such an area as unknown, or pass the noise.
-- It's 0 if most linked readings are equal, and then nothing is removed.
-- It's too low if neighbors share their noise, and too high on slopes or fine detail.
-- One huge reading, of more than 1e12 times the noise, makes it 0 and so leaves its whole part uncleaned. Mark that reading as unknown, or pass the noise.
-
-Estimating adds about 0.2 s on a picture of 1000 × 1000, and 1.3 s on one of 3000 × 3000.
-
-## Segments
-Prefer `segment` if you want to count regions or measure their levels, and the truth is made of flat pieces. `clean` leaves many small regions that are only noise, and its penalty takes contrast away. Prefer `clean` if the truth has slopes or faint detail, or if you need the gap to be about your values.
-
-```stet
-import local/denoise
-
-fn main() {
-  readings: List<F64?> = [1.2, 0.8, none, 1.0, 5.1, 4.7, 5.2]
-  segmented = denoise.segment(readings, denoise.grid([readings.size]), 0.25)
-  for segment in segmented.segments {
-    Console.print("nodes {segment.nodes} are {segment.value?.to_fixed(1) else "unknown"}")
-  }
-}
-```
-```text
-nodes [0, 1, 2, 3] are 1.0
-nodes [4, 5, 6] are 5.0
-```
-
-| In a `Segmented` | |
-|-|-|
-| `cleaned` | Just what `clean` returns. The gap and the reports are about these values alone. |
-| `segments` | In the order of their first nodes. Each has its `value`, its `nodes` in order, and `observed`, its count of readings. |
-| `segment_of`, `values` | Each node's segment, and that segment's value. |
-
-Each region starts as a segment. Two are neighbors if a link of positive weight joins them. If they have a and b readings:
+### Joining regions
+Each region starts as a segment. For two linked segments that have a and b readings:
 
     contrast = (difference of the means of their readings / noise)² / (1/a + 1/b)
     bar      = caution × (3 × ln N + 4 × N × border / total)
 
-N is the count of readings in their part, `border` is the sum of the weights between the two, and `total` is the sum of all the weights in their part. A link from a node to itself counts in neither. Two neighbors can be joined if their contrast is below their bar, and no reading of theirs would be further than the cap from their joint mean. Joining goes on until no pair can be joined. Pairs with a lower `contrast / bar` go first, though that order is only approximate around a segment that has more than 32 neighbors. The same input always gives the same answer.
+N is the count of readings in their part, `border` is the sum of the weights between the two, and `total` is the sum of the weights in their part. They can be joined if their contrast is below their bar, and none of their readings is beyond the cap from their joint mean. Pairs with a lower `contrast / bar` go first, and joining goes on until none is left.
 
-`caution` is 1 by default. A greater one joins more readily, and at 0 nothing is joined. Unless it's from 0 to 1e100, the call fails with `:bad_caution` before any cleaning.
+A region that was never joined keeps its cleaned value if its mean is beyond the cap from one of its readings.
 
-A segment's value is the mean of its readings. But a region that was never joined keeps its cleaned value if its mean is further than the cap from one of its readings. A part with nothing observed is one segment with no value. With a noise of 0, the segments are just the regions, with just their values.
+### Estimating the noise
+A part's estimate is the median of the absolute differences between its directly linked readings, or the lower of the two in the middle. Each pair counts once, whatever its weight. On normal noise that's about 5% low, which is the safe side. The estimate is at most 1e100. It's 0 if there are no differences, or if the median is below 1e-100 or below 1e-12 times the part's largest absolute reading.
 
-It has its limits:
-- A region is never split, so a feature that cleaning lost stays lost.
-- A faint, thin feature can be joined away.
-- A smooth slope becomes a few steps.
-- A wild reading becomes a segment, at its full height.
-- An understated noise can leave false segments. A picture of 256 × 256 with four true ones got a fifth in 11 of 300 draws when the noise was 10% low, and in none of 100 when it was right or 5% high.
+## Limits
+### When cleaning
+- A faint feature can be lost if the noise is overstated, or if it's small beside its part and fainter than the cap.
+- A small, bright feature can lose up to the cap in height, so a spot of 10 times the noise can come back at 4.
+- One wild reading can leave more noise in its whole part, which has only one strength. Mark it as unknown.
+- A link weaker than about 1e-300 can fail the call. Pass 0 for its weight.
 
-On a picture of 1000 × 1000, joining adds about 1 s for 200,000 regions or 50,000 specks, and up to 6 s if nearly every pixel is a region. On one of 3000 × 3000 with two million regions it adds 16 s, and the whole call takes 3.3 GB.
+### When segmenting
+- A region is never split, so a feature that cleaning lost stays lost. A faint, thin one can also be joined away.
+- A smooth slope becomes a few steps, and a wild reading becomes a segment at its full height.
+- An understated noise can leave false segments. With the noise 10% low, a picture of 256 × 256 with four true ones got a fifth in 11 of 300 draws.
+- An overstated noise can fill a narrow inlet. A reading that's then beyond the cap from its region's mean can keep that region from being joined. With the noise 5% high, two touching discs on 256 × 256 got 20 to 25 segments for two in six of ten draws.
+- One very heavy link can leave false segments all over its part. A weight of 1e9 left up to 26 for two, on 256 × 256.
+
+### With a noise of `none`
+Pass the noise yourself if any of these applies.
+- The estimate is rough with few readings, as in a small part of a large graph. A part of just two linked readings becomes their mean, unless its estimate is 0.
+- It's also rough for whole numbers with a noise of 3 or less. A noise of 1.7 is estimated at 2, and a picture of 1000 × 1000 then takes a minute or so in place of 3 s.
+- It's too low if neighbors share their noise, and too high on slopes or fine detail.
+- Any even area, padded or saturated, lowers it. Padding 30% of a picture with zeros halves it, which leaves hundreds of false segments. Marking that area as unknown avoids this.
+- A part isn't cleaned if its readings are never directly linked, or if most linked ones are equal, since its estimate is then 0. Smooth readings, and those that differ only by rounding, can come back unchanged too.
+- One reading of more than 1e12 times the noise also leaves its whole part uncleaned, unless you mark it as unknown.
+
+### Numbers
+Readings can be up to ±1e100, and weights and `caution` from 0 to 1e100. The noise is 0, or from 1e-100 to 1e100. Both tolerances are strictly between 0 and 1, and `max_iterations` and `change_limit` are at least 1. There can be up to 2^32 nodes and 2^31 links, though a grid of that size needs about 50 GB.
+
+A part with unknown nodes can run out of iterations if its readings span too much. With equal weights, the span can be about `1e15 × tolerance × noise`, and with uneven ones about `1e13 × tolerance × noise`. By default those are 1e10 and 1e8 times the noise. They were measured with a few readings, on pictures of up to 1000 × 1000 and strips of up to 16,000 nodes, and can be lower on larger graphs or where weights differ by many powers of ten. So mark a missing reading as `none`, and not with a huge number.
+
+### Time and memory
+These were measured on four cores.
+
+| The job | 1000 × 1000 | 3000 × 3000 |
+|-|-|-|
+| Cleaning a picture | 2 s and 330 MB | 17 s |
+| With a scattered 30% unknown | 10 to 30 s | |
+| With its left 40% unknown | 5 to 9 s | 110 s |
+| With a lake or a strait unknown | 5 to 9 s | |
+| With an island or many islands | up to 20 s | |
+| With the noise 10% too high | a minute, or 23 s with no cap | |
+| Filling it in, with a noise of 0 and uneven weights | 1.5 s | 30 s |
+| Estimating the noise | 0.2 s more | 1.3 s more |
+| Joining, with a region for every five pixels | 1 s more | 16 s more, and 3.3 GB in all |
+| Joining, with a region for nearly every pixel | up to 6 s more | |
+
+Wide regions take many updates. A part with no cycle, such as a signal, usually needs only about 100, but a ring or a narrow strip of 100,000 nodes needs about 3,000, which takes a second or two.
 
 ## What's proved
-The proofs assume the claims of Stet's own libraries, and that parallel work gives a plain loop's result. Numbers are as floats work them out. "The noise" is the one in a part's report, whether given or estimated.
+The proofs assume the claims of Stet's own libraries, and that parallel work gives a plain loop's result. Numbers are as floats work them out, and "the noise" is the one in a part's report. The claims are in [denoise.stet](denoise.stet), and those that compare two calls are in [proved.stet](proved.stet).
 
-They don't say that cleaning converges, or that cleaning and joining never panic. They also don't say that a small gap means a good answer: the gap is proved to come from the package's formula, but that the formula is a true bound is [only tested](#whats-only-tested).
+**The pieces fit together.**
+- The parts are exactly the sets of nodes that links of positive weight connect.
+- Every node is in exactly one region and one segment, and has their values. Both are connected, and linked nodes with the same cleaned value share a region.
+- A segment is made of whole regions, and `observed` is its count of readings.
+- Parts, regions and segments are in the order of their first nodes, and list their nodes in order.
 
-For `clean` and `clean_best_effort`:
-- Every node is in exactly one region and has that region's value. A region is connected, and two nodes with the same value share a region if a link of positive weight joins them.
-- The parts are exactly the sets of nodes that links of positive weight connect. Parts and regions are in the order of their first nodes.
-- Each cleaned value lies between two readings of its own part. A node is left unknown only if its part has no reading.
-- A part's values and report depend only on its own readings and links, the noise that you pass (or `none`) and the options. In any other graph, a part with the same readings and links in the same order gets the same ones, to the last bit ([proved.stet](proved.stet)).
-- A report's `noise` is one that you could have passed, and exactly yours if you gave one. Otherwise it's the estimate described above, from its part's own readings and links ([src/estimate.stet](src/estimate.stet)).
-- An estimated noise is 0, or at least 1e-12 times the largest absolute reading in its own part.
-- A part whose noise was estimated has the same values and report, to the last bit, as in a call that passes that number ([proved.stet](proved.stet)).
-- A report describes the values that were returned. `removed` is the root mean square of the changes to its part's readings, `largest_change` is the greatest of them, and `primal_score` is the score above, at the reported strength ([src/scoring.stet](src/scoring.stet)).
-- A report's `gap` is worked out for those same values and that strength. `gap()` is the sum of the parts' gaps.
-- A part is reported as converged only if its gap meets `tolerance`, and no reading was moved by more than the cap, `change_limit × noise`.
-- A part is `:matched_noise` only if `removed` is within `noise_tolerance` of the noise.
-- A `:flat` part has one value and an infinite strength, and its `removed` is at most the noise.
-- A part is `:at_limit` only if some reading was moved by at least `(1 − noise_tolerance) × cap`, and `removed` is below `(1 − noise_tolerance) × noise`.
-- A part is `:out_of_iterations` only if its answer qualifies as neither `:matched_noise` nor `:at_limit`.
-- A report's `iterations` is at most `max_iterations`, and equals it if the part is `:out_of_iterations` with a noise above 0. That this counts the updates that were really made isn't proved.
-- With a noise of 0, no reading is changed.
-- If every part converged, `clean` returns what `clean_best_effort` does. Otherwise it fails with that answer's gap.
-- Input is refused if it's outside the limits above, a link names a missing node, a tolerance isn't strictly between 0 and 1, `max_iterations` is below 1, or `change_limit` isn't at least 1. No other input is refused.
+**The values stay near the readings.**
+- Each cleaned value, and each segment's value, lies between two readings of its own part. It's `none` only if that part has no reading.
+- In a part that converged, no reading is beyond the cap from its cleaned value or from its segment's value.
+- With a noise of 0, no reading is changed, and the segments are just the regions, with their values.
 
-For `segment`:
-- Its `cleaned` is what `clean` returns. It refuses just the input that `clean` does, and a `caution` that's out of range. Otherwise it fails only if a part ran out of iterations, with the same gap.
-- Every node is in exactly one segment and has that segment's value. A segment is connected and is made of whole regions, and `observed` is its count of readings. Segments are in the order of their first nodes.
-- A segment's value lies between two readings of its part, and is within the cap of each of its own readings. It has no value only if its part has no reading.
-- A part's segments and their values depend only on its own readings and links, the noise that you pass (or `none`), the options and the caution. If its noise was estimated, they're the same as in a call that passes that number ([proved.stet](proved.stet)).
-- With a noise of 0, no regions are joined, and the values are the cleaned ones.
+**Parts are independent.**
+- A part's values, report and segments depend only on its own readings and links, in their order, and on the noise, options and caution that you pass. That holds to the last bit.
+- The noise is one that you could have passed, and exactly yours if you gave one. Otherwise it's the estimate described above, and the part gets just what it would if you passed that number.
 
-It isn't proved that the right regions are joined, or that a segment's value is its mean. Each call checks that no two neighbors are left that could be joined, but the means, weights and formulas in that check are only tested.
+**A report describes the values that were returned.**
+- `removed` is the root mean square of the changes to the readings, and `largest_change` is the greatest of them. `primal_score` and `gap` are worked out for those values at the reported strength, and `gap()` is the sum of the parts' gaps.
+- A part counts as converged only if its gap meets `tolerance`.
+- It's `:matched_noise` only if `removed` is within `noise_tolerance` of the noise.
+- It's `:flat` only if it has one value and an infinite strength, and `removed` is at most the noise.
+- It's `:at_limit` only if some reading was moved by at least `(1 − noise_tolerance) × cap`, and `removed` is below `(1 − noise_tolerance) × noise`.
+- It's `:out_of_iterations` only if it qualifies as neither `:matched_noise` nor `:at_limit`. `iterations` then equals `max_iterations` if the noise is above 0, and is never more.
 
-It's also proved that cleaning a part can't loop forever, and that `grid` always ends and never panics, as long as memory lasts. A grid at the limit needs about 50 GB.
+**A call fails only when it should.**
+- Input is refused just if it's outside the ranges under [Numbers](#numbers), or a link names a missing node.
+- Otherwise `clean` and `segment` fail just if a part ran out of iterations, and give the gap that was left. If they succeed, their cleaned values and reports are those of `clean_best_effort`.
+- Cleaning a part can't loop forever. `grid` always ends and never panics, as long as memory lasts.
 
 ## What's only tested
-- That the gap's formula is the primal score less the dual score, and so a true bound. It's compared with a plain version on graphs of up to 20,000 nodes. The gap is computed in ordinary floats, so it's a bound up to rounding. It also needs a strength that isn't negative or NaN, which is only tested too.
-- That answers are within their gap of the best, whether they converged or were cut off. They're compared with a brute-force solver on five nodes, and with a separate one that uses minimum cuts on random graphs, signals, rings and strips of up to 3,000 values, and pictures of up to 18,000 nodes. One of those has a block of unknown nodes.
-- That it converges, on random graphs, long signals, rings and strips, weights of very different sizes, small bright features, blocks of unknown nodes, a few readings at the spans above, smooth readings with `none`, and pictures of up to a million nodes. It doesn't where floats are too coarse, as beyond those spans.
-- That masked maps of a million nodes take under 30 s. [slow/masks.stet](slow/masks.stet) times six shapes, and is run by hand.
-- That a part which stays well under the cap gets just the answer that it would with no cap.
-- That a part is flattened whenever its spread and the cap allow it, that its value is then its mean, and which values unknown nodes take. With a noise of 0, those are compared with a plain search for the nearest reading.
-- That the estimate is near the true noise, on two pictures of 256 × 256, one of them partly unknown. It's also compared with a plain model, on graphs of up to 30 nodes and on extreme numbers.
-- That a link's direction changes nothing, and that repeats give the same answer as one link of their total weight.
-- That `clean` and `clean_best_effort` don't panic, even on extreme numbers. Most indexes, and that no cleaned value is NaN, are checked at run time.
-- That a segment's value is its mean, that only pairs which the rule allows are joined, that none is left, and their order. Graphs of up to 30 nodes are compared with a plain model that joins in the exact order. On crowded graphs and a picture of 256 × 256, the model checks just the values and that no pair is left.
-- That `segment` ends and doesn't panic, even on extreme numbers, and that it takes seconds on pictures of a million nodes.
-- That `grid` makes the right links, and refuses just the grids that are too large.
-- The default options and caution, and which `InputError` is given.
+- **It's only tested that the gap is a true bound,** and so that a small gap means a good answer. The proofs say only that it comes from the package's formula. That's compared with a plain version on up to 20,000 nodes, and is a bound up to rounding, for a strength that isn't negative or NaN. Answers are also compared with the best ones, which two separate solvers find on graphs of up to 18,000 nodes.
+- **It's only tested that cleaning converges.** The tests cover random graphs, signals, rings, strips, very uneven weights, small bright features, blocks of unknown nodes, the spans above, and pictures of a million nodes. [slow/masks.stet](slow/masks.stet), which is run by hand, checks that six masked maps of that size each take under 30 s.
+- **It's only tested that the right regions are joined,** in the right order, and that a segment's value is its mean. Graphs of up to 30 nodes are compared with a plain model, which also checks the values and the pairs that are left on larger ones. Each call checks that no two neighbors could still be joined, but the means, weights and formulas in that check are only tested.
+- **It's only tested that the calls don't panic,** even on extreme numbers, and that `segment` ends.
+- Tests alone show that the estimate is near the true noise, that a part is flattened to its mean whenever it can be, and which values unknown nodes take.
+- They also show that a part well under the cap gets the answer that it would with no cap, that a link's direction changes nothing, and that repeats act as one link of their total weight.
+- The links that `grid` makes and the grids that it refuses, the defaults, and which `InputError` is given are only tested too. Nothing proves that `iterations` counts the updates that were really made.
